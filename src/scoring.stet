@@ -1,8 +1,11 @@
 // How a run is scored against its job's baseline. Nothing here knows about the store or HTTP.
 import json { Json }
 
-// How far a run may be from the median, as a multiple of the median absolute deviation (MAD).
-pub type Threshold = Decimal(2) where 0 < it <= 1_000_000
+// A distance from the median, as a multiple of the median absolute deviation (MAD).
+pub type Mads = Decimal(2)
+
+// How far a run may be from the median without being flagged.
+pub type Threshold = Mads where 0 < it <= 1_000_000
 
 pub type RunCount = Int where 1 <= it <= 1_000
 
@@ -63,4 +66,70 @@ fn distance(a: Millis, b: Millis) -> Millis {
   claim result == max(a, b) - min(a, b)
 
   (a - b).abs()
+}
+
+// What a run was compared with. It's saved with the run, so a flag can still be explained after the
+// baseline or the settings have changed.
+pub data Comparison { baseline: Baseline, threshold: Threshold }
+
+pub type Verdict = unscored | normal(Comparison) | flagged(Comparison)
+
+// Scores a run of a job that has had `earlier_runs` runs, and whose baseline is `window`.
+pub fn score(duration: Millis, window: [Millis], earlier_runs: Size, policy: Policy) -> Verdict {
+  claim (result is :unscored) == (earlier_runs < policy.min_history or window.is_empty())
+  claim if result is :normal(used) | :flagged(used) {
+    used.baseline.describes(window) and used.threshold == policy.threshold
+  }
+
+  claim if result is :normal(used) | :flagged(used) {
+    (result is :flagged(_)) == is_past_threshold(duration, used.baseline, policy.threshold)
+  }
+
+  claim if result is :normal(used) | :flagged(used) and used.baseline.mad_ms == 0 {
+    (result is :flagged(_)) == (duration != used.baseline.median_ms)
+  }
+
+  // A job that always takes the same time raises no false alarm, and can't hide a change.
+  claim if window.all(usual => usual == duration) { result is not :flagged(_) }
+  claim if window.all(usual => usual == window[0] and usual != duration) {
+    result is not :normal(_)
+  }
+
+  if earlier_runs < policy.min_history { return :unscored }
+  baseline = Baseline.of(window) else return :unscored
+  used = Comparison { baseline, threshold: policy.threshold }
+  is_anomaly = match baseline.mads_from_median(duration) {
+    some(mads) => mads > policy.threshold
+    none => duration != baseline.median_ms
+  }
+
+  if is_anomaly { :flagged(used) } else { :normal(used) }
+}
+
+// A threshold's units are hundredths.
+spec fn is_past_threshold(duration: Int, baseline: Baseline, threshold: Threshold) -> Bool {
+  allowed = threshold.units * baseline.mad_ms
+  100 * (duration - baseline.median_ms) > allowed or 100 * (baseline.median_ms - duration) > allowed
+}
+
+// Returns how many MADs the duration is from the median, or none if the MAD is zero. It's rounded
+// up, so it's over a threshold exactly when the true ratio is.
+pub fn Baseline.mads_from_median(self, duration: Millis) -> Mads? {
+  if @mad_ms == 0 { return none }
+  Mads.units((100 * distance(duration, @median_ms)).ceil_div(@mad_ms))
+}
+
+// A run can never escape a flag by being even slower, or even faster.
+pub proof fn further_out_is_flagged_too(
+  flagged: Millis,
+  further: Millis,
+  window: [Millis],
+  earlier_runs: Size,
+  policy: Policy,
+) {
+  claim if score(flagged, window, earlier_runs, policy) is :flagged(used)
+      and (further >= flagged > used.baseline.median_ms
+        or further <= flagged < used.baseline.median_ms) {
+    score(further, window, earlier_runs, policy) is :flagged(_)
+  }
 }

@@ -20,3 +20,32 @@ test "the MAD is zero exactly when most of the window equals the median" (
   at_median = window.count(duration => duration == baseline.median_ms)
   expect (baseline.mad_ms == 0) == (2 * at_median > window.size)
 }
+
+fn verdict_of(duration: Millis, window: [Millis], threshold: Threshold = 3) -> Verdict {
+  score(duration, window, window.size, Policy { threshold, window: 30, min_history: 3 })
+}
+
+test "a run is flagged once it's past the threshold, on either side" {
+  window: List<Millis> = [1_000, 990, 1_010, 980, 1_020]  // The median is 1,000 and the MAD is 10.
+  expect verdict_of(each(970, 1_000, 1_030), window) is :normal(_)
+  expect verdict_of(each(0, 969, 1_031), window) is :flagged(_)
+  expect verdict_of(1_025, window, threshold: 2.5) is :normal(_)
+  expect verdict_of(1_025, window, threshold: 2.49) is :flagged(_)
+}
+
+test "with a MAD of zero, only the median is normal, whatever the threshold" {
+  expect verdict_of(60, [60, 60, 61], threshold: 0.01) is :normal(_)
+  expect verdict_of(each(59, 61), [60, 60, 61], threshold: 1_000_000) is :flagged(_)
+}
+
+expect verdict_of(1_000_000, [60, 60]) is :unscored
+expect verdict_of(1_000_000, [60, 60, 60]) is :flagged(_)
+
+test "the smallest excess is flagged, even with the longest durations" {
+  window: List<Millis> = [0, 200_000_000_000, 400_000_000_000]
+  expect verdict_of(800_000_000_000, window) is :normal(_)
+  expect verdict_of(800_000_000_001, window) is :flagged(_)
+  expect verdict_of(1_000_000_000_000, window, threshold: 1_000_000) is :normal(_)
+}
+
+expect Baseline { runs: 3, median_ms: 100, mad_ms: 3 }.mads_from_median(90) == some(3.34)
