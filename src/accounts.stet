@@ -1,5 +1,7 @@
 // Engineers' accounts. Nobody can sign up, since every engineer sees and changes the same data.
-import server/http { Anyone, NoLimit, Request, Response, SignedIn }
+import json { Json }
+import server/account
+import server/http { Anyone, NoLimit, Request, Response, SignedIn, Staff }
 import server/members
 import server/verbs { Verbs }
 import ./state { database }
@@ -8,9 +10,15 @@ pub const admin_role = 1
 
 pub fn add_routes(edit router: http.Router<Text>) {
   router.write("POST /logout", log_out)
+  router.read("GET /engineers", list)
+  router.write("DELETE /engineers/:id", remove)
 
   // These hash a password, so they get a longer time limit.
-  router.with(members.slow, group => { group.write("POST /login", log_in) })
+  router.with(members.slow, group => {
+    group.write("POST /login", log_in)
+    group.write("POST /password", change_password)
+    group.write("POST /engineers", add)
+  })
 }
 
 // server/members limits wrong guesses itself.
@@ -20,4 +28,46 @@ fn log_in(_: Anyone<NoLimit>, request: Request) -> Response {
 
 fn log_out(caller: SignedIn<Text>, request: Request) -> Response {
   members.log_out(request, caller, database)
+}
+
+data PasswordChange is Json { password: account.Password, new_password: account.Password }
+
+// This ends all of the caller's sessions, and the response has the token of a new one.
+fn change_password(caller: SignedIn<Text>, request: Request, change: PasswordChange) -> Response {
+  members.new_password(
+    request,
+    caller,
+    change.password,
+    change.new_password,
+    database,
+    (_, member) => { member.to_response() },
+  )
+}
+
+data Engineer is Json { id: Text, name: Text, is_admin: Bool }
+data Engineers is Json { engineers: List<Engineer> }
+
+fn Engineer.of(member: members.Member) -> Engineer {
+  Engineer { id: member.id, name: member.name, is_admin: member.role >= admin_role }
+}
+
+fn list(_: Staff<Text>) -> Engineers {
+  Engineers { engineers: database.members().list().items.map(member => Engineer.of(member)) }
+}
+
+data NewEngineer is Json { name: Text, password: Text }
+
+fn add(admin: Staff<Text>, request: Request, new: NewEngineer) -> Response {
+  password = members.hash_password(new.password, database)
+  database.write(request, admin, (_, tx) => {
+    added = members.add_account(edit tx, new.name, password, database)
+    http.json_of(201, Engineer.of(added.to_member()))
+  })
+}
+
+fn remove(admin: Staff<Text>, request: Request, id: Str) -> Response {
+  database.write(request, admin, (_, tx) => {
+    members.remove_account(edit tx, id, members.as_staff(admin), database)
+    http.empty(204)
+  })
 }

@@ -1,12 +1,12 @@
 import server/scenarios { anonymous }
-import ./scenes { configure, log_in, with_server }
+import ./scenes { configure, logged_in, with_server }
 
 with scenarios
 
 test "an engineer can configure a job, and a stranger can't" {
   with_server(() => {
     expect configure(anonymous(), "backup").status() == 401
-    saved = configure(log_in("root"), "etl/daily orders", threshold: "3.5", window: 7)
+    saved = configure(logged_in("root"), "etl/daily orders", threshold: "3.5", window: 7)
     expect saved.text_at("name") == "etl/daily orders"
     expect saved.json_at("settings") == `{"threshold":3.50,"window":7,"min_history":3}`
   })
@@ -14,7 +14,7 @@ test "an engineer can configure a job, and a stranger can't" {
 
 test "settings that are out of range are refused" {
   with_server(() => {
-    root = log_in("root")
+    root = logged_in("root")
     for threshold in ["0", "-1", "1.005", "1000000.01"] {
       expect configure(root, "backup", threshold).status() == 400
     }

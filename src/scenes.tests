@@ -11,7 +11,7 @@ pub fn credentials(name: Str) -> Text {
   json.object().put("name", name).put("password", "{name} password").finish()
 }
 
-pub fn log_in(name: Str) -> TestClient {
+pub fn logged_in(name: Str) -> TestClient {
   as_user(name).with_login(anonymous().post("/login", credentials(name)))
 }
 
@@ -26,4 +26,10 @@ pub fn configure(
     "/jobs/{job.percent_encode()}",
     "\{\"threshold\":{threshold},\"window\":{window},\"min_history\":{min_history}}",
   )
+}
+
+// Has the admin add an engineer, and signs them in.
+pub fn new_engineer(name: Str) -> TestClient {
+  expect logged_in("root").post("/engineers", credentials(name)).status() == 201
+  logged_in(name)
 }
