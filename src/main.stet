@@ -11,11 +11,15 @@ import server/members
 import server/saved_state
 import ./accounts
 import ./jobs
+import ./reports
+import ./scheduler_keys
 import ./state { database }
 
 fn add_routes(edit router: http.Router<Text>) {
   accounts.add_routes(edit router)
   jobs.add_routes(edit router)
+  reports.add_routes(edit router)
+  scheduler_keys.add_routes(edit router)
   router.health("/healthz", () => true)
 }
 

@@ -33,3 +33,29 @@ pub fn new_engineer(name: Str) -> TestClient {
   expect logged_in("root").post("/engineers", credentials(name)).status() == 201
   logged_in(name)
 }
+
+// Has the admin create a key, and returns a client that sends it.
+pub fn new_scheduler(label: Str = "cron") -> TestClient {
+  body = json.object().put("label", label).put("password", "root password").finish()
+  key = logged_in("root").post("/keys", body).text_at("key")
+  as_user(label).with_header("authorization", "Bearer {key}")
+}
+
+pub fn report_at(scheduler: TestClient, job: Str, started_at: Str, duration_ms: Int) -> Reply {
+  body = json.object().put("job", job).put("started_at", started_at).put("duration_ms", duration_ms)
+  scheduler.post("/runs", body.finish())
+}
+
+// Reports a run that started at 02:00 UTC on this day of January 2027.
+pub fn report(scheduler: TestClient, job: Str, day: Int, duration_ms: Int) -> Reply {
+  report_at(scheduler, job, "2027-01-{day.zero_pad(2)}T02:00:00Z", duration_ms)
+}
+
+// Gives a job three runs, on January 1 to 3, with a median of 1,000 ms and a MAD of 10 ms. Its next
+// run is flagged unless it takes 950 to 1,050 ms.
+pub fn warm_up(scheduler: TestClient, job: Str, window: Int = 30) {
+  expect configure(logged_in("root"), job, window: window).status() == 200
+  for day in 1..=3 {
+    expect report(scheduler, job, day, 980 + day * 10).text_at("status") == "unscored"
+  }
+}

@@ -74,6 +74,13 @@ pub data Comparison { baseline: Baseline, threshold: Threshold }
 
 pub type Verdict = unscored | normal(Comparison) | flagged(Comparison)
 
+pub fn Verdict.comparison(self) -> Comparison? {
+  match self {
+    :unscored => none
+    :normal(used) | :flagged(used) => used
+  }
+}
+
 // Scores a run of a job that has had `earlier_runs` runs, and whose baseline is `window`.
 pub fn score(duration: Millis, window: [Millis], earlier_runs: Size, policy: Policy) -> Verdict {
   claim (result is :unscored) == (earlier_runs < policy.min_history or window.is_empty())

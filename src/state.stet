@@ -1,4 +1,5 @@
 // The stored data, and the rules that every change to it follows.
+import json { Json }
 import server/saved_state { Tx }
 import server/store
 import ./scoring { Comparison, Millis, Policy, Verdict }
@@ -16,6 +17,7 @@ fn is_job_name(name: Str) -> Bool {
 
 // What a scheduler says about a run that has finished.
 pub data Report { job: JobName, started_at: Moment, duration_ms: Millis }
+pub Report is Json
 
 pub data Run { report: Report, verdict: Verdict }
 

@@ -1,0 +1,30 @@
+import server/scenarios { anonymous }
+import ./scenes { configure, logged_in, new_engineer, new_scheduler, report, with_server }
+
+with scenarios
+
+test "only a key can report a run, until it's revoked" {
+  with_server(() => {
+    (cron, root) = (new_scheduler(), logged_in("root"))
+    expect report(each(anonymous(), root), "backup", 1, 5).status() == 401
+    expect report(cron, "backup", 1, 5).status() == 201
+    expect configure(cron, "backup").status() == 401
+
+    listed = root.get("/keys")
+    expect listed.text_at("keys.0.label") == "cron" and not listed.contains("key_")
+    expect root.delete("/keys/{listed.text_at("keys.0.id")}").status() == 204
+    expect report(cron, "backup", 2, 5).status() == 401
+  })
+}
+
+test "a new key takes an admin and their password, and outlasts that password" {
+  with_server(() => {
+    (cron, ann, root) = (new_scheduler(), new_engineer("ann"), logged_in("root"))
+    expect ann.post("/keys", `{"label":"x","password":"ann password"}`).status() == 403
+    expect root.post("/keys", `{"label":"x","password":"a guess"}`).status() == 403
+
+    change = `{"password":"root password","new_password":"another secret"}`
+    expect root.post("/password", change).status() == 200
+    expect report(cron, "backup", 1, 5).status() == 201
+  })
+}

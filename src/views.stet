@@ -1,0 +1,42 @@
+// What clients are shown of a run. It has its own type, so that a field added to the stored Run
+// isn't sent by accident.
+import json { Json }
+import ./scoring { Baseline, Mads, Millis, Threshold }
+import ./state { Run }
+
+pub type Status = unscored | normal | flagged
+
+fn status_of(run: Run) -> Status {
+  match run.verdict {
+    :unscored => :unscored
+    :normal(_) => :normal
+    :flagged(_) => :flagged
+  }
+}
+
+pub data RunView {
+  id: Text,
+  job: Text,
+  started_at: Moment,
+  duration_ms: Millis,
+  status: Status,
+  baseline: Baseline?,
+  threshold: Threshold?,
+  mads_from_median: Mads?,
+}
+
+pub RunView is Json { writes_null = true }
+
+pub fn RunView.of(id: Str, run: Run) -> RunView {
+  used = run.verdict.comparison()
+  RunView {
+    id,
+    job: run.report.job,
+    started_at: run.report.started_at,
+    duration_ms: run.report.duration_ms,
+    status: status_of(run),
+    baseline: used?.baseline,
+    threshold: used?.threshold,
+    mads_from_median: used?.baseline.mads_from_median(run.report.duration_ms),
+  }
+}
