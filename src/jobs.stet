@@ -1,28 +1,75 @@
-// The routes for jobs and their settings.
+// The routes for jobs, their settings and their runs. A job is named in the query, because a name
+// such as ./nightly.sh can't be a segment of a path.
 import error
 import json { Json }
-import server/http { Request, Response, SignedIn, WithSlashes }
+import server/http { Request, Response, SignedIn }
 import server/verbs { Verbs }
-import ./scoring { Policy }
-import ./state { database, JobName }
+import ./history
+import ./scoring { Baseline, Policy }
+import ./state { database, JobName, State }
+import ./views { PageSize, RunView }
 
 pub fn add_routes(edit router: http.Router<Text>) {
+  router.read("GET /jobs", list)
+  router.read("GET /job", show)
+  router.read("GET /runs", list_runs)
+
   // allow(mass-assignment): an engineer is meant to set every field of a Policy.
-  router.write("PUT /jobs/:name*", set_policy)
+  router.write("PUT /job", set_policy)
 }
 
-data JobView is Json { name: Text, settings: Policy }
+// `baseline` is what the job's next run will be compared with, once it has enough history.
+data JobView { name: Text, settings: Policy, runs: Size, baseline: Baseline? }
+JobView is Json { writes_null = true }
+
+fn JobView.of(state: State, name: Str, policy: Policy) -> JobView {
+  JobView {
+    name,
+    settings: policy,
+    runs: history.run_count(state, name),
+    baseline: Baseline.of(history.window(state, name, policy)),
+  }
+}
+
+data Named is http.Query { name: JobName }
+data Wanted is http.Query { cursor: Text = "", limit: PageSize = 50 }
+
+data JobPage { jobs: List<JobView>, next: Text? }
+JobPage is Json { writes_null = true }
+
+fn list(_: SignedIn<Text>, request: Request, wanted: Wanted) -> JobPage {
+  database.read(request, state => {
+    page = state.jobs.all()
+      .page(wanted.cursor, wanted.limit, (name, policy) => JobView.of(state, name, policy))
+    JobPage { jobs: page.items, next: page.next }
+  })
+}
+
+fn show(_: SignedIn<Text>, request: Request, job: Named) -> JobView {
+  database.read(
+    request,
+    state => JobView.of(state, job.name, error.found(state.jobs.get(job.name))),
+  )
+}
+
+data WantedRuns is http.Query { job: JobName, cursor: Text = "", limit: PageSize = 50 }
+
+data RunPage { runs: List<RunView>, next: Text? }
+RunPage is Json { writes_null = true }
+
+fn list_runs(_: SignedIn<Text>, request: Request, wanted: WantedRuns) -> RunPage {
+  database.read(request, state => {
+    if not state.jobs.has(wanted.job) { fail error.not_found() }
+    latest_first = state.runs.all_by(it => it.by_job).under(wanted.job).reversed()
+    page = latest_first.page(wanted.cursor, wanted.limit, (id, run) => RunView.of(id, run))
+    RunPage { runs: page.items, next: page.next }
+  })
+}
 
 // A job can be configured before its first run. New settings only apply to later reports.
-fn set_policy(
-  caller: SignedIn<Text>,
-  request: Request,
-  name: WithSlashes,
-  policy: Policy,
-) -> Response {
-  job = error.check_field("name", JobName.of(name.text), "isn't a valid job name")
+fn set_policy(caller: SignedIn<Text>, request: Request, job: Named, policy: Policy) -> Response {
   database.write(request, caller, (state, _) => {
-    state.jobs.put(job, policy)
-    http.json_of(200, JobView { name: job, settings: policy })
+    state.jobs.put(job.name, policy)
+    http.json_of(200, JobView.of(state, job.name, policy))
   })
 }

@@ -1,5 +1,5 @@
 import server/scenarios { anonymous }
-import ./scenes { configure, logged_in, with_server }
+import ./scenes { configure, logged_in, new_scheduler, report, warm_up, with_server }
 
 with scenarios
 
@@ -26,5 +26,60 @@ test "settings that are out of range are refused" {
 
     expect configure(root, "x".repeat(201)).status() == 400
     expect configure(root, "x".repeat(200), "1000000", 1_000, 1_000).status() == 200
+  })
+}
+
+test "a job shows its baseline, and its runs with the latest first" {
+  with_server(() => {
+    (cron, root) = (new_scheduler(), logged_in("root"))
+    warm_up(cron, "etl/orders")
+    _ = report(cron, "etl/orders", 4, 9_000)
+    job = root.get("/job?name=etl%2Forders")
+    expect job.int_at("runs") == 4
+    expect job.json_at("baseline") == `{"runs":3,"median_ms":1000,"mad_ms":10}`
+
+    first = root.get("/runs?job=etl%2Forders&limit=3")
+    expect first.int_at("runs.size") == 3 and first.text_at("runs.0.status") == "flagged"
+    second = root.get("/runs?job=etl%2Forders&limit=3&cursor={first.text_at("next")}")
+    expect second.int_at("runs.size") == 1 and second.json_at("next") == "null"
+    expect second.text_at("runs.0.started_at") == "2027-01-01T02:00:00.000Z"
+
+    expect root.get(each("/job?name=etl", "/runs?job=etl")).status() == 404
+  })
+}
+
+test "jobs are listed by name, whether they were configured or reported" {
+  with_server(() => {
+    root = logged_in("root")
+    _ = report(new_scheduler(), "vacuum", 1, 5)
+    _ = configure(root, "backup")
+    first = root.get("/jobs?limit=1")
+    expect first.text_at("jobs.0.name") == "backup" and first.json_at("jobs.0.baseline") == "null"
+    second = root.get("/jobs?cursor={first.text_at("next")}")
+    expect second.json_at("jobs.0.settings") == `{"threshold":5.00,"window":30,"min_history":10}`
+  })
+}
+
+test "new settings apply to later runs, and leave earlier verdicts alone" {
+  with_server(() => {
+    (cron, root) = (new_scheduler(), logged_in("root"))
+    warm_up(cron, "backup")
+    flagged = report(cron, "backup", 4, 1_100)
+    expect configure(root, "backup", threshold: "10").status() == 200
+    expect report(cron, "backup", 5, 1_100).text_at("status") == "normal"
+    expect root.get("/runs?job=backup").json_at("runs.1") == flagged.body
+  })
+}
+
+test "every name that a scheduler can report is one that an engineer can reach" {
+  with_server(() => {
+    (cron, root) = (new_scheduler(), logged_in("root"))
+    for job in [
+      "a/../b", "/", "./nightly.sh", "..", "a\\b", "50% ?#;&=+", " ", "...", "größe", "runs", "%2F",
+    ] {
+      expect report(cron, job, 1, 5).status() == 201
+      expect configure(root, job).int_at("runs") == 1
+      expect root.get("/runs?job={job.percent_encode()}").text_at("runs.0.job") == job
+    }
   })
 }

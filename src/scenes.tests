@@ -23,7 +23,7 @@ pub fn configure(
   min_history: Int = 3,
 ) -> Reply {
   client.put(
-    "/jobs/{job.percent_encode()}",
+    "/job?name={job.percent_encode()}",
     "\{\"threshold\":{threshold},\"window\":{window},\"min_history\":{min_history}}",
   )
 }

@@ -4,15 +4,10 @@ import server/saved_state { Tx }
 import server/store
 import ./scoring { Comparison, Millis, Policy, Verdict }
 
-pub type JobName = Text
-  where is_job_name(it), "must be 1 to 200 bytes of printable text, and not . or .."
+pub type JobName = Text where is_job_name(it), "must be 1 to 200 bytes of printable text"
 
-// Clients resolve "." and ".." in a URL, so a job with such a name could never be configured.
 fn is_job_name(name: Str) -> Bool {
-  1 <= name.size <= 200
-    and name != "."
-    and name != ".."
-    and not name.chars.any(char => char.is_unsafe_to_print())
+  1 <= name.size <= 200 and not name.chars.any(char => char.is_unsafe_to_print())
 }
 
 // What a scheduler says about a run that has finished.

@@ -4,6 +4,8 @@ import json { Json }
 import ./scoring { Baseline, Mads, Millis, Threshold }
 import ./state { Run }
 
+pub type PageSize = Int where 1 <= it <= 200
+
 pub type Status = unscored | normal | flagged
 
 fn status_of(run: Run) -> Status {
