@@ -1,22 +1,26 @@
-// Each job's history: which runs make up its baseline, and how a new one is added.
+// Each job's history: which runs make up its baseline, how a new one is added, and how a flag is
+// cleared.
+import error
 import ./scoring { Millis, Policy }
-import ./state { Report, Run, State }
+import ./state { Clearance, Report, Run, State }
 
 // The settings of a job that reports a run before anyone has configured it.
 const default_policy = Policy { threshold: 5, window: 30, min_history: 10 }
 
+spec fn is_suspect(run: Run) -> Bool { run.verdict is :flagged(_) and run.clearance is none }
+
 // The runs that the job's next one will be scored against, latest start first.
 pub fn baseline_runs(state: State, job: Str, policy: Policy) -> List<Run> {
   claim result.size <= policy.window
-  claim every run in result { run.report.job == job and run.verdict is not :flagged(_) }
+  claim every run in result { run.report.job == job and not is_suspect(run) }
   claim every run in result {
     any id: Text { state.runs.row(id) == some(run) }
   }
 
-  // A run is only left out if it's flagged, or the window is full of runs that started no earlier.
+  // A run is only left out if it's suspect, or the window is full of runs that started no earlier.
   claim every id: Text {
     if state.runs.row(id) is some(run) and run.report.job == job and not result.has(run) {
-      run.verdict is :flagged(_)
+      is_suspect(run)
         or (result.size == policy.window
           and result.all(kept => kept.report.started_at >= run.report.started_at))
     }
@@ -57,4 +61,20 @@ spec fn verdict_due(state: State, report: Report) -> scoring.Verdict {
   policy = state.jobs.row(report.job) else default_policy
   durations = baseline_runs(state, report.job, policy).map(run => run.report.duration_ms)
   scoring.score(report.duration_ms, durations, run_count(state, report.job), policy)
+}
+
+// Marks a flag as a false alarm, so that its run counts in later baselines. If it's already been
+// cleared, the first clearance stands.
+pub fn clear(edit state: State, id: Str, clearance: Clearance) -> Run {
+  var run = error.found(state.runs.get(id))
+  if not run.was_flagged() {
+    fail error.conflict("this run wasn't flagged", code: "not_flagged")
+  }
+
+  if run.has_open_flag() {
+    run.clearance = clearance
+    state.runs.put(id, run)
+  }
+
+  run
 }

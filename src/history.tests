@@ -14,7 +14,10 @@ const strict = Policy { threshold: 3, window: 3, min_history: 3 }
 test "a burst of slow runs never makes itself look normal" {
   var state = with_policy(strict)
   for minute in 0..3 { _ = add(edit state, "backup", minute, 990 + minute * 10) }
-  for minute in 3..500 { expect add(edit state, "backup", minute, 9_000).is_flagged() }
+  for minute in 3..500 {
+    expect add(edit state, "backup", minute, 9_000).was_flagged()
+  }
+
   expect window(state, "backup", strict) == [1_010, 1_000, 990]
   expect add(edit state, "backup", 500, 1_000).verdict is :normal(_)
 }
@@ -31,7 +34,7 @@ test "a new job gets the defaults, and doesn't share the history of one with a s
     expect add(edit state, "backup2", minute, 5).verdict is :unscored
   }
 
-  expect add(edit state, "backup2", 10, 6).is_flagged()
+  expect add(edit state, "backup2", 10, 6).was_flagged()
   expect add(edit state, "backup", 11, 6).verdict is :unscored
   expect state.jobs.get("backup") == Policy { threshold: 5, window: 30, min_history: 10 }
 }
@@ -43,5 +46,5 @@ test "flagged runs count toward the minimum history, so raising it doesn't let a
   }
 
   state.jobs.put("backup", Policy { ..strict, min_history: 6 })
-  expect add(edit state, "backup", 6, 900).is_flagged()
+  expect add(edit state, "backup", 6, 900).was_flagged()
 }

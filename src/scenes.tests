@@ -59,3 +59,8 @@ pub fn warm_up(scheduler: TestClient, job: Str, window: Int = 30) {
     expect report(scheduler, job, day, 980 + day * 10).text_at("status") == "unscored"
   }
 }
+
+// Clears the run that `reported` is the reply about.
+pub fn clear_flag(client: TestClient, reported: Reply) -> Reply {
+  client.post("/flags/{reported.text_at("id")}/clear", "")
+}

@@ -14,9 +14,16 @@ fn is_job_name(name: Str) -> Bool {
 pub data Report { job: JobName, started_at: Moment, duration_ms: Millis }
 pub Report is Json
 
-pub data Run { report: Report, verdict: Verdict }
+// Who called a flag a false alarm. Their name is kept for after their account has gone.
+pub data Clearance { engineer_id: Text, engineer_name: Text, at: Moment }
 
-pub fn Run.is_flagged(self) -> Bool { @verdict is :flagged(_) }
+pub data Run { report: Report, verdict: Verdict, clearance: Clearance? = none }
+  where clearance is none or verdict is :flagged(_)
+
+// This stays true once the flag has been cleared.
+pub fn Run.was_flagged(self) -> Bool { @verdict is :flagged(_) }
+
+pub fn Run.has_open_flag(self) -> Bool { @was_flagged() and @clearance is none }
 
 pub data RunIndexes {
   by_job: store.Index<(Text, Moment)>,
@@ -24,13 +31,18 @@ pub data RunIndexes {
   // The runs that may be in a baseline. With an index of its own, finding a window doesn't slow
   // down during a long burst of flagged runs.
   trusted: store.Index<(Text, Moment)>,
+
+  // These two are by start time, across all jobs.
+  flags: store.Index<Moment>,
+  open_flags: store.Index<Moment>,
 }
 
 pub RunIndexes is store.Indexes<Text, Run> {
   fn add_keys(edit self, _id: Text, run: Run) {
     Report { job, started_at, .. } = run.report
     @by_job.add_unique((job, started_at))
-    if not run.is_flagged() { @trusted.add((job, started_at)) }
+    if run.was_flagged() { @flags.add(started_at) }
+    if run.has_open_flag() { @open_flags.add(started_at) } else { @trusted.add((job, started_at)) }
   }
 }
 
@@ -50,8 +62,27 @@ pub State is saved_state.Stored {
   fn rules(before: State, after: State, edit tx: Tx) {
     State { jobs: _, runs } = after  // A new table won't compile until it's listed here.
 
-    history_is_fixed = runs.all_old_rows(before.runs, _ => false)
+    history_is_fixed = runs.all_changes(before.runs, (_, old_run, new_run) => {
+      was = old_run else return true
+      new_run is some(run) and run.report == was.report and run.verdict == was.verdict
+    })
+
     kept_history = tx.keeps_rule("a run is never rewritten or removed", history_is_fixed)
     proved require kept_history
+
+    cleared_by_caller = runs.all_changes(before.runs, (_, old_run, new_run) => {
+      if new_run?.clearance == old_run?.clearance { return true }
+      old_run is some(was) and was.has_open_flag() and new_run?.clearance?.engineer_id == tx.user_id
+    })
+
+    kept_clearances =
+      tx.keeps_rule("a flag is cleared once, in the caller's name", cleared_by_caller)
+    proved require kept_clearances
+
+    // A scheduler's key has no account.
+    is_engineer = tx.members.get(tx.user_id) is not none
+    only_engineers =
+      is_engineer or runs.all_changes(before.runs, (_, _, new_run) => new_run?.clearance is none)
+    tx.guard_rule("only an engineer clears a flag", only_engineers)
   }
 }

@@ -8,10 +8,16 @@ fn new_run(job: JobName, verdict: Verdict) -> Run {
   Run { report: Report { job, started_at: Moment.epoch(), duration_ms: 9 }, verdict }
 }
 
-// Returns the name of the rule that the edit breaks, or "". It starts from one flagged run.
+// Returns the name of the rule that the edit breaks, or "". It starts from one open flag and one
+// cleared flag. The caller is "ann", who has no account.
 fn broken_by(make_edit: fn(edit State)) -> Text {
   var before = State {}
   before.runs.insert("slow", new_run("backup", :flagged(used)))
+  before.runs.insert("cleared", Run {
+    ..new_run("vacuum", :flagged(used)),
+    clearance: clearance_by("bo"),
+  })
+
   var after = copy before, tx = saved_state.fake_tx("ann", Moment.epoch())
   make_edit(edit after)
   saved_state.run_rules(before, after, edit tx)
@@ -25,4 +31,27 @@ test "a run is never rewritten or removed" {
   expect broken_by(state => _ = state.runs.update("slow", run => run.report.duration_ms = 5))
     == rule
   expect broken_by(state => state.runs.put("slow", new_run("backup", :normal(used)))) == rule
+}
+
+fn clearance_by(engineer_id: Str) -> Clearance {
+  Clearance { engineer_id, engineer_name: "Ann", at: Moment.epoch() }
+}
+
+fn set_clearance(edit state: State, id: Str, clearance: Clearance?) {
+  expect state.runs.update(id, run => run.clearance = clearance)
+}
+
+test "a flag is cleared once, in the caller's name" {
+  rule = "a flag is cleared once, in the caller's name"
+  expect broken_by(state => set_clearance(edit state, "slow", clearance_by("bo"))) == rule
+  expect broken_by(state => set_clearance(edit state, "cleared", clearance_by("ann"))) == rule
+  expect broken_by(state => set_clearance(edit state, "cleared", none)) == rule
+
+  born_cleared = Run { ..new_run("etl", :flagged(used)), clearance: clearance_by("ann") }
+  expect broken_by(state => state.runs.insert("new", born_cleared)) == rule
+}
+
+test "a caller who has no account can't clear a flag" {
+  broken = broken_by(state => set_clearance(edit state, "slow", clearance_by("ann")))
+  expect broken == "only an engineer clears a flag"
 }

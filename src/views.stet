@@ -6,13 +6,13 @@ import ./state { Run }
 
 pub type PageSize = Int where 1 <= it <= 200
 
-pub type Status = unscored | normal | flagged
+pub type Status = unscored | normal | flagged | cleared
 
 fn status_of(run: Run) -> Status {
   match run.verdict {
     :unscored => :unscored
     :normal(_) => :normal
-    :flagged(_) => :flagged
+    :flagged(_) => if run.clearance is none { :flagged } else { :cleared }
   }
 }
 
@@ -25,6 +25,8 @@ pub data RunView {
   baseline: Baseline?,
   threshold: Threshold?,
   mads_from_median: Mads?,
+  cleared_by: Text?,
+  cleared_at: Moment?,
 }
 
 pub RunView is Json { writes_null = true }
@@ -40,5 +42,7 @@ pub fn RunView.of(id: Str, run: Run) -> RunView {
     baseline: used?.baseline,
     threshold: used?.threshold,
     mads_from_median: used?.baseline.mads_from_median(run.report.duration_ms),
+    cleared_by: run.clearance?.engineer_name,
+    cleared_at: run.clearance?.at,
   }
 }

@@ -1,0 +1,38 @@
+// The routes that list flags for the dashboard, and clear false alarms.
+import json { Json }
+import server/http { Request, Response, SignedIn }
+import server/verbs { Verbs }
+import ./history
+import ./state { Clearance, database }
+import ./views { PageSize, RunView }
+
+pub fn add_routes(edit router: http.Router<Text>) {
+  router.read("GET /flags", list)
+  router.write("POST /flags/:id/clear", clear)
+}
+
+data Wanted is http.Query { include_cleared: Bool = false, cursor: Text = "", limit: PageSize = 50 }
+
+data FlagPage { flags: List<RunView>, next: Text? }
+FlagPage is Json { writes_null = true }
+
+fn list(_: SignedIn<Text>, request: Request, wanted: Wanted) -> FlagPage {
+  database.read(request, state => {
+    runs = if wanted.include_cleared {
+      state.runs.all_by(it => it.flags)
+    } else {
+      state.runs.all_by(it => it.open_flags)
+    }
+
+    page = runs.reversed().page(wanted.cursor, wanted.limit, (id, run) => RunView.of(id, run))
+    FlagPage { flags: page.items, next: page.next }
+  })
+}
+
+fn clear(caller: SignedIn<Text>, request: Request, id: Str) -> Response {
+  database.write(request, caller, (state, tx) => {
+    engineer = tx.members.get(tx.user_id) else panic("only a member can sign in to this route")
+    clearance = Clearance { engineer_id: tx.user_id, engineer_name: engineer.name, at: tx.now }
+    http.json_of(200, RunView.of(id, history.clear(edit state, id, clearance)))
+  })
+}

@@ -1,0 +1,62 @@
+import tasks
+import server/scenarios { anonymous, power_loss, start }
+import ./scenes { clear_flag, logged_in, new_engineer, new_scheduler, report, warm_up, with_server }
+
+with scenarios
+
+test "a flagged run enters the baseline only once it's cleared, even across a power loss" {
+  with_server(() => {
+    (cron, ann) = (new_scheduler(), new_engineer("ann"))
+    warm_up(cron, "backup", window: 3)
+    slow = [4, 5, 6].map(day => report(cron, "backup", day, 9_000))
+    expect ann.get("/job?name=backup").int_at("baseline.median_ms") == 1_000
+
+    cleared = clear_flag(ann, slow[0])
+    expect cleared.text_at("status") == "cleared" and cleared.text_at("cleared_by") == "ann"
+    expect ann.get("/job?name=backup").int_at("baseline.median_ms") == 1_010
+    _ = clear_flag(ann, slow[1])
+
+    power_loss()
+    start([])
+    expect report(cron, "backup", 7, 9_000).text_at("status") == "normal"
+    expect ann.get("/flags").json_at("flags") == "[{slow[2].body}]"
+  })
+}
+
+test "only an engineer can clear a run, and only one that was flagged" {
+  with_server(() => {
+    (cron, root) = (new_scheduler(), logged_in("root"))
+    warm_up(cron, "backup")
+    expect clear_flag(each(anonymous(), cron), report(cron, "backup", 4, 9_000)).status() == 401
+    expect clear_flag(root, report(cron, "backup", 5, 1_000)).status() == 409
+    expect clear_flag(root, report(cron, "etl", 5, 1_000)).status() == 409
+    expect root.post("/flags/nothing/clear", "").status() == 404
+    expect root.get("/flags").int_at("flags.size") == 1
+  })
+}
+
+test "flags are listed with the latest start first, and cleared ones only on request" {
+  with_server(() => {
+    (cron, root) = (new_scheduler(), logged_in("root"))
+    for job in ["backup", "etl"] { warm_up(cron, job) }
+    (latest, earliest) = (report(cron, "etl", 9, 1), report(cron, "etl", 4, 1))
+    cleared = clear_flag(root, report(cron, "backup", 6, 1))
+    expect root.get("/flags").json_at("flags") == "[{latest.body},{earliest.body}]"
+
+    first = root.get("/flags?include_cleared=true&limit=2")
+    expect first.json_at("flags") == "[{latest.body},{cleared.body}]"
+    second = root.get("/flags?include_cleared=true&cursor={first.text_at("next")}")
+    expect second.json_at("flags") == "[{earliest.body}]"
+  })
+}
+
+test "when two engineers clear a flag at once, both see the same clearance" {
+  with_server(() => {
+    (cron, engineers) = (new_scheduler(), [new_engineer("ann"), new_engineer("bo")])
+    warm_up(cron, "backup")
+    slow = report(cron, "backup", 4, 9_000)
+    replies = simulate(only: [], () => tasks.map_index(2, i => clear_flag(engineers[i], slow)))
+    expect replies[0].text_at("status") == "cleared" and replies[0].body == replies[1].body
+    expect engineers[0].get("/job?name=backup").int_at("baseline.runs") == 4
+  })
+}
