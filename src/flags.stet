@@ -32,7 +32,13 @@ fn list(_: SignedIn<Text>, request: Request, wanted: Wanted) -> FlagPage {
 fn clear(caller: SignedIn<Text>, request: Request, id: Str) -> Response {
   database.write(request, caller, (state, tx) => {
     engineer = tx.members.get(tx.user_id) else panic("only a member can sign in to this route")
-    clearance = Clearance { engineer_id: tx.user_id, engineer_name: engineer.name, at: tx.now }
+    clearance = Clearance {
+      id: tx.new_id(),
+      engineer_id: tx.user_id,
+      engineer_name: engineer.name,
+      at: tx.now,
+    }
+
     http.json_of(200, RunView.of(id, history.clear(edit state, id, clearance)))
   })
 }

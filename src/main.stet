@@ -10,6 +10,7 @@ import server/http
 import server/members
 import server/saved_state
 import ./accounts
+import ./feed
 import ./flags
 import ./jobs
 import ./reports
@@ -18,6 +19,7 @@ import ./state { database }
 
 fn add_routes(edit router: http.Router<Text>) {
   accounts.add_routes(edit router)
+  feed.add_routes(edit router)
   flags.add_routes(edit router)
   jobs.add_routes(edit router)
   reports.add_routes(edit router)

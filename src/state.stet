@@ -15,7 +15,7 @@ pub data Report { job: JobName, started_at: Moment, duration_ms: Millis }
 pub Report is Json
 
 // Who called a flag a false alarm. Their name is kept for after their account has gone.
-pub data Clearance { engineer_id: Text, engineer_name: Text, at: Moment }
+pub data Clearance { id: Text, engineer_id: Text, engineer_name: Text, at: Moment }
 
 pub data Run { report: Report, verdict: Verdict, clearance: Clearance? = none }
   where clearance is none or verdict is :flagged(_)
@@ -35,13 +35,21 @@ pub data RunIndexes {
   // These two are by start time, across all jobs.
   flags: store.Index<Moment>,
   open_flags: store.Index<Moment>,
+
+  // The ids of flagged runs and of clearances, which sort in the order that they were saved.
+  events: store.Index<Text>,
 }
 
 pub RunIndexes is store.Indexes<Text, Run> {
-  fn add_keys(edit self, _id: Text, run: Run) {
+  fn add_keys(edit self, id: Text, run: Run) {
     Report { job, started_at, .. } = run.report
     @by_job.add_unique((job, started_at))
-    if run.was_flagged() { @flags.add(started_at) }
+    if run.was_flagged() {
+      @flags.add(started_at)
+      @events.add(id)
+    }
+
+    if run.clearance is some(clearance) { @events.add(clearance.id) }
     if run.has_open_flag() { @open_flags.add(started_at) } else { @trusted.add((job, started_at)) }
   }
 }

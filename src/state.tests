@@ -34,7 +34,7 @@ test "a run is never rewritten or removed" {
 }
 
 fn clearance_by(engineer_id: Str) -> Clearance {
-  Clearance { engineer_id, engineer_name: "Ann", at: Moment.epoch() }
+  Clearance { id: "1", engineer_id, engineer_name: "Ann", at: Moment.epoch() }
 }
 
 fn set_clearance(edit state: State, id: Str, clearance: Clearance?) {
