@@ -14,6 +14,7 @@ import ./feed
 import ./flags
 import ./jobs
 import ./reports
+import ./review
 import ./scheduler_keys
 import ./state { database }
 
@@ -23,6 +24,7 @@ fn add_routes(edit router: http.Router<Text>) {
   flags.add_routes(edit router)
   jobs.add_routes(edit router)
   reports.add_routes(edit router)
+  review.add_routes(edit router)
   scheduler_keys.add_routes(edit router)
   router.health("/healthz", () => true)
 }

@@ -1,0 +1,77 @@
+// The spreadsheet of a period's flagged runs, for the weekly review.
+import csv
+import error
+import time
+import server/exports
+import server/http { SignedIn }
+import server/sheets
+import server/verbs { Verbs }
+import ./state { database }
+import ./views { RunView }
+
+pub fn add_routes(edit router: http.Router<Text>) {
+  router.with(exports.long, group => group.stream("GET /flags.csv", download))
+}
+
+// The days on which the runs started, in UTC. Both are included.
+data Period is http.Query { from: time.Date, to: time.Date }
+
+table Column       | format: csv.ColumnFormat {
+  job              | :words
+  started_at       | :general
+  status           | :general
+  duration_ms      | :general
+  median_ms        | :general
+  mad_ms           | :general
+  mads_from_median | :general
+  threshold        | :general
+  baseline_runs    | :general
+  cleared_by       | :words
+  cleared_at       | :general
+  run_id           | :codes
+}
+
+fn cell(run: RunView, column: Column) -> Text {
+  match column {
+    :job => run.job
+    :started_at => "{run.started_at}"
+    :status => run.status.name
+    :duration_ms => "{run.duration_ms}"
+    :median_ms => or_blank(run.baseline?.median_ms)
+    :mad_ms => or_blank(run.baseline?.mad_ms)
+    :mads_from_median => or_blank(run.mads_from_median)
+    :threshold => or_blank(run.threshold)
+    :baseline_runs => or_blank(run.baseline?.runs)
+    :cleared_by => or_blank(run.cleared_by)
+    :cleared_at => or_blank(run.cleared_at)
+    :run_id => run.id
+  }
+}
+
+fn or_blank<T: Shown>(value: T?) -> Text {
+  if value is some(shown) { "{shown}" } else { "" }
+}
+
+// Cleared flags are included, since the review also needs to see the false alarms.
+fn download(caller: SignedIn<Text>, edit out: http.Stream, period: Period) {
+  error.check(period.from <= period.to, "from is later than to", code: "bad_period")
+  (start, end) = (period.from.start_of_day(), period.to.start_of_day() + 24h)
+
+  var sheet = csv.Writer.for_people(',', Column.all.map(column => column.format))
+  for column in Column.all { sheet.write_cell(column.name) }
+  sheets.send(
+    database.upload_folder().path,
+    caller.id,
+    exports.File { name: "flags-{period.from}-to-{period.to}.csv" },
+    take sheet,
+    database.state(),
+    (state, rows) => {
+      rows.of(state.runs.all_by(it => it.flags).from(start).before(end), (id, run, cells) => {
+        view = RunView.of(id, run)
+        for column in Column.all { cells.write_cell(cell(view, column)) }
+      })
+    },
+    () => database.members().get(caller.id) is not none,
+    edit out,
+  )
+}

@@ -1,0 +1,67 @@
+import server/scenarios { Reply, anonymous }
+import ./scenes { clear_flag, logged_in, new_scheduler, report, report_at, warm_up, with_server }
+
+with scenarios
+
+const week: Str = "/flags.csv?from=2027-01-04&to=2027-01-10"
+
+fn rows_of(reply: Reply) -> List<List<Text>> { csv.rows(reply.body.trim_prefix("\u{feff}"), ',') }
+
+test "the sheet has open and cleared flags, with the numbers behind each" {
+  with_server(() => {
+    (cron, root) = (new_scheduler(), logged_in("root"))
+    warm_up(cron, "backup")
+    (fast, slow) = (report(cron, "backup", 6, 15), report(cron, "backup", 5, 9_000))
+    expect report(cron, "backup", 7, 1_000).text_at("status") == "normal"
+    cleared_at = clear_flag(root, slow).text_at("cleared_at")
+
+    sheet = root.get(week)
+    expect sheet.header("content-type") == "text/csv; charset=utf-8"
+    expect sheet.header("content-disposition").contains("flags-2027-01-04-to-2027-01-10.csv")
+    expect rows_of(sheet).map(row => row.join("|")) == [
+      "job|started_at|status|duration_ms|median_ms|mad_ms|mads_from_median|threshold|baseline_runs|cleared_by|cleared_at|run_id",
+      "backup|2027-01-05T02:00:00.000Z|cleared|9000|1000|10|800.00|5.00|3|root|{cleared_at}|'{slow.text_at("id")}",
+      "backup|2027-01-06T02:00:00.000Z|flagged|15|1000|10|98.50|5.00|3|||'{fast.text_at("id")}",
+    ]
+  })
+}
+
+test "a period covers both of its days in full, and every job that starts at the same moment" {
+  with_server(() => {
+    (cron, root) = (new_scheduler(), logged_in("root"))
+    (first, last) = ("2027-01-04T00:00:00.000Z", "2027-01-10T23:59:59.999999Z")
+    for job in ["backup", "etl"] {
+      warm_up(cron, job)
+      for start in ["2027-01-11T00:00:00Z", last, first, "2027-01-03T23:59:59.999999Z"] {
+        expect report_at(cron, job, start, 1).text_at("status") == "flagged"
+      }
+    }
+
+    expect rows_of(root.get(week))[1..].map(row => row[1]) == [first, first, last, last]
+    expect rows_of(root.get("/flags.csv?from=2027-01-11&to=2027-01-11")).size == 3
+    expect rows_of(root.get("/flags.csv?from=2027-01-12&to=2027-01-18")).size == 1
+    expect rows_of(root.get("/flags.csv?from=0000-01-01&to=9999-12-31")).size == 9
+  })
+}
+
+test "a job's name can't run as a formula, and a MAD of zero leaves the ratio blank" {
+  with_server(() => {
+    (cron, job) = (new_scheduler(), `=HYPERLINK("x", "y")`)
+    for day in 1..=10 { _ = report(cron, job, day, 60) }
+    _ = report(cron, job, 11, 61)
+    row = rows_of(logged_in("root").get("/flags.csv?from=2027-01-01&to=2027-01-31"))[1]
+    expect row[0] == "'{job}" and row[3..7].join("|") == "61|60|0|"
+  })
+}
+
+test "an export needs an engineer and a real period" {
+  with_server(() => {
+    expect each(anonymous(), new_scheduler()).get(week).status() == 401
+    root = logged_in("root")
+    for query in [
+      "from=2027-01-04", "from=2027-02-30&to=2027-03-01", "from=2027-01-05&to=2027-01-04",
+    ] {
+      expect root.get("/flags.csv?{query}").status() == 400
+    }
+  })
+}
