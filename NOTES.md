@@ -31,3 +31,28 @@ Each has the answer that the program gives today.
 5. A run that was acknowledged is never lost, counted twice or rewritten.
 6. Only a signed-in engineer can clear a flag. A scheduler's key can only report runs.
 7. No flag goes missing from the dashboard's feed, or from the spreadsheet for its period.
+
+## Other rules
+
+- A run is known by its job and start time. The same report again gets 200 and the saved run, and
+  one with another duration gets 409.
+- A report is refused if its start is more than a day in the future, or its duration isn't 0 to
+  10^12 ms.
+- A job's name is 1 to 200 bytes of printable text, and is compared exactly. A job is created by its
+  first report or its first settings.
+- A threshold is 0.01 to 1,000,000, with two decimal places. A window and a minimum history are each
+  1 to 1,000 runs, and neither limits the other.
+- A verdict is final. New settings and clearances only affect runs that are reported later.
+- Unscored runs count as unflagged, so they enter the baseline.
+- A cleared run takes its place in the history by its start time, so an old one may already be
+  outside the window.
+- A clearance can't be undone. Clearing again changes nothing, and clearing a run that wasn't
+  flagged gets 409.
+- `mads_from_median` is rounded up to two places, and is null or blank when the MAD is zero.
+- An export's days are in UTC, and both are included. It has cleared flags too, oldest start first.
+- The feed answers 410 to a `Last-Event-ID` that it doesn't know, as after a restore from a backup.
+- All engineers share all jobs, and any key may report any job. An admin is also an engineer, and
+  can't be removed by an admin.
+- A key works until it's revoked, even if its maker's password changes. At most 10,000 exist at once.
+- A removed engineer's name stays on the flags that they cleared.
+- Runs are kept for good.

@@ -1,3 +1,88 @@
 # Job Runtime Anomaly Flagger
 
 An HTTP service that flags batch job runs which took far longer, or far shorter, than usual.
+
+Schedulers report each finished run. The service compares its duration with the job's *baseline*:
+the median and the median absolute deviation (MAD) of the job's recent unflagged runs. A run that's
+more than `threshold` MADs from the median is flagged, and stays out of the baseline unless an
+engineer clears it. So a burst of slow runs can't make itself look normal.
+
+## Running it
+
+    stet build
+    ADMIN_NAME=root ADMIN_PASSWORD='a long password' tmp/main
+
+That creates the first admin, listens on 127.0.0.1:8080 and keeps its data in data/. Set `HOST`,
+`PORT` and `DATA` to change those, and `HOSTS` to the names that it's reached by.
+
+In another shell, log in, make a key for a scheduler, and report three usual runs and a slow one:
+
+    url=127.0.0.1:8080
+    field() { python3 -c "import json, sys; print(json.load(sys.stdin)['$1'])"; }
+    token=$(curl -s $url/login --json '{"name": "root", "password": "a long password"}' | field token)
+    engineer() { curl -s -H "Authorization: Bearer $token" "$@"; }
+    key=$(engineer $url/keys --json '{"label": "cron", "password": "a long password"}' | field key)
+    report() {
+      curl -s -H "Authorization: Bearer $key" $url/runs \
+        --json '{"job": "backup", "started_at": "'$1'T02:00:00Z", "duration_ms": '$2'}'
+    }
+
+    engineer -X PUT "$url/job?name=backup" --json '{"threshold": 5, "window": 30, "min_history": 3}'
+    report 2027-01-01 59000; report 2027-01-02 60000; report 2027-01-03 61000
+    id=$(report 2027-01-04 95000 | field id)
+
+    engineer $url/flags
+    engineer -X POST $url/flags/$id/clear
+    engineer "$url/flags.csv?from=2027-01-04&to=2027-01-10"
+
+## Routes
+
+Bodies are JSON. Send a session's token or a scheduler's key as `Authorization: Bearer …`.
+
+| Who | Route | What it does |
+|-|-|-|
+| Scheduler | `POST /runs` | Scores and saves `{job, started_at, duration_ms}`, and returns the run |
+| Engineer | `GET /flags` | Lists open flags, latest start first. Add `?include_cleared=true` for all |
+| Engineer | `POST /flags/:id/clear` | Clears a false alarm, so that the run can count in the baseline |
+| Engineer | `GET /events` | Streams flags and clearances as they happen |
+| Engineer | `GET /flags.csv?from=…&to=…` | Downloads the flags of the runs that started on those days |
+| Engineer | `GET /jobs`, `GET /job?name=…` | Shows jobs, with their settings and current baselines |
+| Engineer | `PUT /job?name=…` | Sets `{threshold, window, min_history}`, which start as 5, 30 and 10 |
+| Engineer | `GET /runs?job=…` | Lists a job's runs, latest start first |
+| Engineer | `POST /password`, `POST /logout` | Changes `{password, new_password}`, or ends the session |
+| Admin | `POST /engineers`, `GET /engineers`, `DELETE /engineers/:id` | Adds `{name, password}`, lists or removes engineers |
+| Admin | `POST /keys`, `GET /keys`, `DELETE /keys/:id` | Makes `{label, password}`, lists or revokes schedulers' keys |
+| Anyone | `POST /login`, `GET /healthz` | Returns a token for `{name, password}`, or checks the server |
+
+A run's `status` is `unscored` (its job had too little history), `normal`, `flagged` or `cleared`. A
+scored run also has the `baseline` and `threshold` that it was judged by, and `mads_from_median`.
+
+Lists of flags, jobs and runs come in pages of `limit` (50, or up to 200). Pass a page's `next` as
+`cursor` to get the following one.
+
+A dashboard opens `/events`, waits for the `ready` event, and then reads `/flags`. After that, each
+`flagged` or `cleared` event carries the run. If it reconnects with `Last-Event-ID`, it's sent what
+it missed. These are server-sent events, but a browser has to read them with `fetch`, since
+`EventSource` can't send the token.
+
+## What's proved, and what's tested
+
+Proved, taking the store's library at its word:
+- The median and the MAD are exact. The median of an odd-length window is one of its values, and
+  for an even length it's the midpoint of the middle two, with a half rounded up.
+- A scored run is flagged exactly when it's more than the threshold from the median. When the MAD
+  is zero, that's any run which differs from the median.
+- A run goes unscored exactly when its job's count of runs is below the minimum history, or its
+  baseline is empty. Counting the runs is only tested.
+- The baseline that a new run is recorded against has only that job's saved runs, and none with an
+  uncleared flag. It leaves out no other run, unless the window is full of ones that started no
+  earlier. That no run is in it twice is only tested.
+- No route removes a saved run or changes its report or verdict. A clearance is saved only on an
+  open flag and under the caller's id, and is never changed.
+
+Checked at every change: whoever clears a flag has an engineer's account, and a job has one run for
+each start time.
+
+Only tested: who may call each route, that replies, lists, the feed and the spreadsheet show the
+right runs and numbers, and that an acknowledged run survives crashes, disk faults, retries and
+simultaneous reports. The flags are also compared with a plain model on generated histories.
