@@ -12,7 +12,10 @@ spec fn is_suspect(run: Run) -> Bool { run.verdict is :flagged(_) and run.cleara
 // The runs that the job's next one will be scored against, latest start first.
 pub fn baseline_runs(state: State, job: Str, policy: Policy) -> List<Run> {
   claim result.size <= policy.window
-  claim every i in 1..result.size { result[i].report.started_at <= result[i - 1].report.started_at }
+  claim every i in 1..result.size {
+    result[i].report.started_at <= result[i - 1].report.started_at
+  }
+
   claim every run in result { run.report.job == job and not is_suspect(run) }
   claim every run in result {
     any id: Text { state.runs.row(id) == some(run) }
