@@ -2,16 +2,13 @@
 import csv
 import error
 import time
-import server/exports
-import server/http { SignedIn }
+import server/http { Request, Response, SignedIn }
 import server/sheets
 import server/verbs { Verbs }
 import ./state { database }
 import ./views { RunView }
 
-pub fn add_routes(edit router: http.Router<Text>) {
-  router.with(exports.long, group => group.stream("GET /flags.csv", download))
-}
+pub fn add_routes(edit router: http.Router<Text>) { router.read("GET /flags.csv", download) }
 
 // The days on which the runs started, in UTC. Both are included.
 data Period is http.Query { from: time.Date, to: time.Date }
@@ -53,25 +50,18 @@ fn or_blank<T: Shown>(value: T?) -> Text {
 }
 
 // Cleared flags are included, since the review also needs to see the false alarms.
-fn download(caller: SignedIn<Text>, edit out: http.Stream, period: Period) {
+fn download(_: SignedIn<Text>, request: Request, period: Period) -> Response {
   error.check(period.from <= period.to, "from is later than to", code: "bad_period")
   (start, end) = (period.from.start_of_day(), period.to.start_of_day() + 24h)
 
-  var sheet = csv.Writer.for_people(',', Column.all.map(column => column.format))
-  for column in Column.all { sheet.write_cell(column.name) }
-  sheets.send(
-    database.upload_folder().path,
-    caller.id,
-    exports.File { name: "flags-{period.from}-to-{period.to}.csv" },
-    take sheet,
-    database.state(),
-    (state, rows) => {
-      rows.of(state.runs.all_by(it => it.flags).from(start).before(end), (id, run, cells) => {
-        view = RunView.of(id, run)
-        for column in Column.all { cells.write_cell(cell(view, column)) }
-      })
-    },
-    () => database.members().get(caller.id) is not none,
-    edit out,
-  )
+  database.read(request, state => {
+    var sheet = csv.Writer.for_people(',', Column.all.map(column => column.format))
+    sheet.write_row(Column.all.map(column => "{column.name}"))
+    for row in state.runs.all_by(it => it.flags).from(start).before(end) {
+      run = RunView.of(row.key(), row.value())
+      sheet.write_row(Column.all.map(column => cell(run, column)))
+    }
+
+    sheets.download("flags-{period.from}-to-{period.to}.csv", sheet)
+  })
 }
