@@ -50,7 +50,7 @@ Each has the answer that the program gives today.
   flagged gets 409.
 - `mads_from_median` is rounded up to two places, and is null or blank when the MAD is zero.
 - An export's days are in UTC, and both are included. It has cleared flags too, oldest start first.
-- The feed answers 410 to a `Last-Event-ID` that it doesn't know, as after a restore from a backup.
+- The feed answers 410 to a position that it doesn't know, as after a restore from a backup.
 - All engineers share all jobs, and any key may report any job. An admin is also an engineer, and
   can't be removed by an admin.
 - A key works until it's revoked, even if its maker's password changes. At most 10,000 exist at once.

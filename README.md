@@ -44,7 +44,7 @@ Bodies are JSON. Send a session's token or a scheduler's key as `Authorization: 
 | Scheduler | `POST /runs` | Scores and saves `{job, started_at, duration_ms}`, and returns the run |
 | Engineer | `GET /flags` | Lists open flags, latest start first. Add `?include_cleared=true` for all |
 | Engineer | `POST /flags/:id/clear` | Clears a false alarm, so that the run can count in the baseline |
-| Engineer | `GET /events` | Streams flags and clearances as they happen |
+| Engineer | `GET /events?after=…` | Waits for new flags and clearances |
 | Engineer | `GET /flags.csv?from=…&to=…` | Downloads the flags of the runs that started on those days |
 | Engineer | `GET /jobs`, `GET /job?name=…` | Shows jobs, with their settings and current baselines |
 | Engineer | `PUT /job?name=…` | Sets `{threshold, window, min_history}`, which start as 5, 30 and 10 |
@@ -60,10 +60,10 @@ scored run also has the `baseline` and `threshold` that it was judged by, and `m
 Lists of flags, jobs and runs come in pages of `limit` (50, or up to 200). Pass a page's `next` as
 `cursor` to get the following one.
 
-A dashboard opens `/events`, waits for the `ready` event, and then reads `/flags`. After that, each
-`flagged` or `cleared` event carries the run. If it reconnects with `Last-Event-ID`, it's sent what
-it missed. These are server-sent events, but a browser has to read them with `fetch`, since
-`EventSource` can't send the token.
+A dashboard gets its starting position from `GET /events`, and then reads `/flags`. From then on it
+asks for `/events?after=NEXT`, with the `next` of the last reply. That's a long poll: it answers the
+moment a run is flagged or cleared, or with no events after 25 seconds. Each event carries the run
+with its new status, and a dashboard that was away is sent what it missed, 100 events at a time.
 
 ## What's proved, and what's tested
 

@@ -17,6 +17,7 @@ fn set_up(name: Str) -> Customer {
   for path in [
     "/job?name={job.percent_encode()}",
     "/runs?job={job.percent_encode()}",
+    "/events?after=0",
     "/flags.csv?from=2027-01-01&to=2027-01-31",
   ] {
     expect engineer.get(path).status() == 200
