@@ -50,6 +50,7 @@ Each has the answer that the program gives today.
   flagged gets 409.
 - `mads_from_median` is rounded up to two places, and is null or blank when the MAD is zero.
 - An export's days are in UTC, and both are included. It has cleared flags too, oldest start first.
+- An export that needs over 1 GiB of memory gets 507, and has to be split into shorter periods.
 - The feed answers 410 to a position that it doesn't know, as after a restore from a backup.
 - All engineers share all jobs, and any key may report any job. An admin is also an engineer, and
   can't be removed by an admin.

@@ -8,7 +8,10 @@ import server/verbs { Verbs }
 import ./state { database }
 import ./views { RunView }
 
-pub fn add_routes(edit router: http.Router<Text>) { router.read("GET /flags.csv", download) }
+pub fn add_routes(edit router: http.Router<Text>) {
+  // The sheet is built in memory, and a long period can have hundreds of thousands of rows.
+  router.with(http.Options { memory: 1 << 30 }, group => group.read("GET /flags.csv", download))
+}
 
 // The days on which the runs started, in UTC. Both are included.
 data Period is http.Query { from: time.Date, to: time.Date }
