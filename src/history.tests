@@ -1,3 +1,5 @@
+import ./model { Model }
+
 fn add(edit state: State, job: Str, minute: Int, duration_ms: Millis) -> Run {
   report = Report { job, started_at: Moment.epoch() + minute * 1m, duration_ms }
   record(edit state, "{job} {minute}", report)
@@ -49,8 +51,8 @@ test "flagged runs count toward the minimum history, so raising it doesn't let a
   expect add(edit state, "backup", 6, 900).was_flagged()
 }
 
-// The rest of this file compares the history with a slow model, which is written from the spec and
-// calls none of the code that it checks.
+// The rest of this file compares the history with the plain model. replies.tests does that for the
+// whole server, but this is quick enough to try many more histories.
 
 type Job = backup | backup2
 type Small = Int where 1 <= it <= 5
@@ -62,53 +64,22 @@ type Step =
   | clear(pick: u8)
   | configure(job: Job, half_mads: Small, window: Small, min_history: Small)
 
-data ModelRun { job: Job, minute: Int, duration_ms: Int, is_flagged: Bool }
-data ModelJob { half_mads: Int = 4, window: Int = 3, min_history: Int = 2 }
-
-// Drops the smallest and the largest until one or two are left.
-fn model_median(take values: List<Int>) -> Int {
-  while values.size > 2 {
-    _ = values.remove(values.find_min_by(n => n) else panic("it isn't empty"))
-    _ = values.remove(values.find_max_by(n => n) else panic("it isn't empty"))
-  }
-
-  values.sum().ceil_div(values.size)
-}
-
-fn model_flags(history: [ModelRun], job: ModelJob, duration_ms: Int) -> Bool {
-  if history.size < job.min_history { return false }
-  usable = history.filter(run => not run.is_flagged).sorted_by(run => run.minute)
-  recent = usable.last_items(job.window).map(run => run.duration_ms)
-  middle = model_median(copy recent)
-  deviation = model_median(recent.map(n => (n - middle).abs()))
-  if deviation == 0 { return duration_ms != middle }
-  2 * (duration_ms - middle).abs() > job.half_mads * deviation
-}
-
 test "the flags agree with a plain model" (steps: List<Step>) {
-  var state = State {}, runs = List<ModelRun>(), jobs = [ModelJob {}, ModelJob {}]
-  for job in Job.all {
-    state.jobs.put(job.name, Policy { threshold: 2, window: 3, min_history: 2 })
-  }
-
-  for step in steps {
+  var state = State {}, plain = Model {}
+  for step in Job.all.map(job => Step.configure(job, 4, 3, 2)) + steps {
     match step {
       :finish(job, minute, duration_ms) => {
-        earlier = runs.filter(run => run.job == job)
-        if earlier.any(run => run.minute == minute) { continue }
-        is_flagged = model_flags(earlier, jobs[Int(job)], duration_ms)
-        runs.push(ModelRun { job, minute, duration_ms, is_flagged })
-        expect add(edit state, job.name, minute, duration_ms).was_flagged() == is_flagged
+        (id, started_at) = ("{job.name} {minute}", Moment.epoch() + minute * 1m)
+        if plain.find(job.name, started_at) is not none { continue }
+        due = plain.report(model.Run { id, job: job.name, started_at, duration_ms })
+        expect add(edit state, job.name, minute, duration_ms).was_flagged()
+          == (due.status is :flagged)
       }
       :clear(pick) => {
-        open = runs.filter(run => run.is_flagged)
+        open = plain.runs.filter(run => run.status is :flagged)
         if open.is_empty() { continue }
-        chosen = open[Int(pick) % open.size]
-        for edit run in runs {
-          if run == chosen { run.is_flagged = false }
-        }
-
-        id = "{chosen.job.name} {chosen.minute}"
+        id = open[Int(pick) % open.size].id
+        _ = plain.clear(id, "ann", Moment.epoch())
         clearance = Clearance {
           id: "clear {id}",
           engineer_id: "1",
@@ -119,12 +90,13 @@ test "the flags agree with a plain model" (steps: List<Step>) {
         _ = clear(edit state, id, clearance)
       }
       :configure(job, half_mads, window_size, min_history) => {
-        jobs[Int(job)] = ModelJob { half_mads, window: window_size, min_history }
         threshold = scoring.Mads.units(50 * half_mads)
         state.jobs.put(job.name, Policy { threshold, window: window_size, min_history })
+        plain.settings[job.name] = model.Settings.of(half_mads, window_size, min_history)
       }
     }
 
-    expect state.runs.all_by(it => it.open_flags).count() == runs.count(run => run.is_flagged)
+    expect state.runs.all_by(it => it.open_flags).count()
+      == plain.runs.count(run => run.status is :flagged)
   }
 }

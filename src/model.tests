@@ -1,0 +1,110 @@
+// A slow, plain model of the service. It's written from SPEC.md, NOTES.md and README.md, and calls
+// none of the code that it checks. Its records have the shape of the service's replies.
+import json { Json }
+
+pub type Hundredths = Decimal(2)
+pub type Status = unscored | normal | flagged | cleared
+
+pub data Settings { threshold: Hundredths = 5, window: Int = 30, min_history: Int = 10 }
+pub Settings is Json
+
+// Tests choose a threshold in halves of a MAD, so that runs often land exactly on it.
+pub fn Settings.of(half_mads: Int, window: Int, min_history: Int) -> Settings {
+  Settings { threshold: Hundredths.units(50 * half_mads), window, min_history }
+}
+
+pub data Baseline { runs: Int, median_ms: Int, mad_ms: Int }
+pub Baseline is Json
+
+pub data Job { name: Text, settings: Settings, runs: Int, baseline: Baseline? }
+pub Job is Json
+
+pub data Run {
+  id: Text,
+  job: Text,
+  started_at: Moment,
+  duration_ms: Int,
+  status: Status = :unscored,
+  baseline: Baseline? = none,
+  threshold: Hundredths? = none,
+  mads_from_median: Hundredths? = none,
+  cleared_by: Text? = none,
+  cleared_at: Moment? = none,
+}
+
+pub Run is Json
+
+// `runs` and `events` are in the order that they happened.
+pub data Model {
+  settings: Map<Text, Settings> = Map(),
+  runs: List<Run> = [],
+  events: List<Run> = [],
+}
+
+// Drops the smallest and the largest until one or two are left.
+fn median(take values: List<Int>) -> Int {
+  while values.size > 2 {
+    _ = values.remove(values.find_min_by(n => n) else panic("it isn't empty"))
+    _ = values.remove(values.find_max_by(n => n) else panic("it isn't empty"))
+  }
+
+  values.sum().ceil_div(values.size)
+}
+
+// Oldest start first. Runs that started together stay in the order that they were reported.
+pub fn Model.runs_where(self, is_wanted: fn(Run) -> Bool) -> List<Run> {
+  @runs.filter(is_wanted).sorted_by(run => run.started_at)
+}
+
+pub fn Model.job(self, name: Str) -> Job {
+  settings = @settings.get(name) else Settings {}
+  usable = @runs_where(run => run.job == name and run.status is not :flagged)
+  recent = usable.last_items(settings.window).map(run => run.duration_ms)
+  var job = Job { name, settings, runs: @runs.count(run => run.job == name), baseline: none }
+  if not recent.is_empty() {
+    median_ms = median(copy recent)
+    mad_ms = median(recent.map(n => (n - median_ms).abs()))
+    job.baseline = Baseline { runs: recent.size, median_ms, mad_ms }
+  }
+
+  job
+}
+
+pub fn Model.find(self, job: Str, started_at: Moment) -> Run? {
+  @runs.first_where(run => run.job == job and run.started_at == started_at)
+}
+
+// Scores a new run, and returns it with its verdict.
+pub fn Model.report(edit self, take run: Run) -> Run {
+  job = @job(run.job)
+  if job.runs >= job.settings.min_history and job.baseline is some(usual) {
+    off_by = (run.duration_ms - usual.median_ms).abs()
+    var is_odd = off_by != 0
+    if usual.mad_ms != 0 {
+      is_odd = 100 * off_by > job.settings.threshold.units * usual.mad_ms
+      run.mads_from_median = Hundredths.units((100 * off_by + usual.mad_ms - 1) / usual.mad_ms)
+    }
+
+    run.status = if is_odd { :flagged } else { :normal }
+    run.baseline = usual
+    run.threshold = job.settings.threshold
+  }
+
+  @settings[run.job] = job.settings
+  @runs.push(run)
+  if run.status is :flagged { @events.push(run) }
+  run
+}
+
+// Returns the run as it is afterward.
+pub fn Model.clear(edit self, id: Str, engineer: Str, now: Moment) -> Run {
+  edit run = @runs.first_where(each_run => each_run.id == id) else panic("there's no such run")
+  if run.status is :flagged {
+    run.status = :cleared
+    run.cleared_by = engineer
+    run.cleared_at = now
+    @events.push(run)
+  }
+
+  run
+}
