@@ -38,9 +38,14 @@ pub fn window(state: State, job: Str, policy: Policy) -> List<Millis> {
 }
 
 pub fn run_count(state: State, job: Str) -> Size {
-  tested claim result == state.runs.sum(run => Int(run.report.job == job))
+  // The store counts up to 2^50.
+  claim result == min(runs_of(state, job).size(), 1 << 50)
 
-  state.runs.all_by(it => it.by_job).under(job).count()
+  state.runs.count_by(it => it.job, job)
+}
+
+spec fn runs_of(state: State, job: Str) -> SpecMap<Text, Run> {
+  state.runs.contents().filter((_, run) => run.report.job == job)
 }
 
 // A run is known by its job and its start time. Returns its id too.
@@ -52,6 +57,9 @@ pub fn find(state: State, report: Report) -> (Text, Run)? {
 pub fn record(edit state: State, id: Str, report: Report) -> Run {
   claim result.report == report and state.runs.row(id) == some(result)
   claim result.verdict == verdict_due(old state, report)
+  claim if runs_of(old state, report.job).size() < policy_of(old state, report.job).min_history {
+    result.verdict is :unscored
+  }
 
   job = report.job
   policy = state.jobs.get(job) else default_policy
@@ -63,8 +71,10 @@ pub fn record(edit state: State, id: Str, report: Report) -> Run {
   run
 }
 
+spec fn policy_of(state: State, job: Str) -> Policy { state.jobs.row(job) else default_policy }
+
 spec fn verdict_due(state: State, report: Report) -> scoring.Verdict {
-  policy = state.jobs.row(report.job) else default_policy
+  policy = policy_of(state, report.job)
   durations = baseline_runs(state, report.job, policy).map(run => run.report.duration_ms)
   scoring.score(report.duration_ms, durations, run_count(state, report.job), policy)
 }

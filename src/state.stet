@@ -28,6 +28,9 @@ pub fn Run.has_open_flag(self) -> Bool { @was_flagged() and @clearance is none }
 pub data RunIndexes {
   by_job: store.Index<(Text, Moment)>,
 
+  // For counting a job's runs. A proof knows how many rows have one key, but not a range of keys.
+  job: store.Index<Text>,
+
   // The runs that may be in a baseline. With an index of its own, finding a window doesn't slow
   // down during a long burst of flagged runs.
   trusted: store.Index<(Text, Moment)>,
@@ -44,6 +47,7 @@ pub RunIndexes is store.Indexes<Text, Run> {
   fn add_keys(edit self, id: Text, run: Run) {
     Report { job, started_at, .. } = run.report
     @by_job.add_unique((job, started_at))
+    @job.add(job)
     if run.was_flagged() {
       @flags.add(started_at)
       @events.add(id)
