@@ -13,10 +13,13 @@ spec fn is_suspect(run: Run) -> Bool { run.verdict is :flagged(_) and run.cleara
 pub fn baseline_runs(state: State, job: Str, policy: Policy) -> List<Run> {
   claim result.size <= policy.window
   claim every i in 1..result.size {
-    result[i].report.started_at <= result[i - 1].report.started_at
+    result[i].report.started_at < result[i - 1].report.started_at
   }
 
-  claim every run in result { run.report.job == job and not is_suspect(run) }
+  claim result.all_distinct(run => run.report.started_at)
+
+  claim every run in result { not is_suspect(run) }
+  claim every run in result { run.report.job == job }
   claim every run in result {
     any id: Text { state.runs.row(id) == some(run) }
   }
@@ -26,11 +29,20 @@ pub fn baseline_runs(state: State, job: Str, policy: Policy) -> List<Run> {
     if state.runs.row(id) is some(run) and run.report.job == job and not result.has(run) {
       is_suspect(run)
         or (result.size == policy.window
-          and result.all(kept => kept.report.started_at >= run.report.started_at))
+          and result[result.size - 1].report.started_at >= run.report.started_at)
     }
   }
 
-  state.runs.all_by(it => it.trusted).under(job).reversed().limit(policy.window).values()
+  runs = state.runs.all_by(it => it.trusted).under(job).reversed().limit(policy.window).values()
+
+  // The store's claims don't say that a walk by an index gives each row only once.
+  for i in 1..runs.size {
+    if runs[i].report.started_at >= runs[i - 1].report.started_at {
+      panic("a job has one run for each start time, and it's in the index once")
+    }
+  }
+
+  runs
 }
 
 pub fn window(state: State, job: Str, policy: Policy) -> List<Millis> {
