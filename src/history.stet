@@ -62,16 +62,34 @@ spec fn runs_of(state: State, job: Str) -> SpecMap<Text, Run> {
 
 // A run is known by its job and its start time. Returns its id too.
 pub fn find(state: State, report: Report) -> (Text, Run)? {
+  claim if result is some((id, run)) {
+    state.runs.row(id) == some(run) and is_same_run(run, report)
+  }
+
+  claim every id: Text {
+    if state.runs.row(id) is some(run) and is_same_run(run, report) { result is not none }
+  }
+
   state.runs.find(it => it.by_job, (report.job, report.started_at))
+}
+
+spec fn is_same_run(run: Run, report: Report) -> Bool {
+  run.report.job == report.job and run.report.started_at == report.started_at
 }
 
 // Scores a run that hasn't been reported before, and saves it under `id`.
 pub fn record(edit state: State, id: Str, report: Report) -> Run {
-  claim result.report == report and state.runs.row(id) == some(result)
+  claim result.report == report and result.clearance is none
+  claim (old state).runs.row(id) is none and state.runs.row(id) == some(result)
   claim result.verdict == verdict_due(old state, report)
   claim if runs_of(old state, report.job).size() < policy_of(old state, report.job).min_history {
     result.verdict is :unscored
   }
+
+  // No other run changes, and nor do any settings, except that a new job gets the defaults.
+  claim state.runs.differs_only_at((old state).runs, id)
+  claim state.jobs.differs_only_at((old state).jobs, report.job)
+  claim state.jobs.row(report.job) == some(policy_of(old state, report.job))
 
   job = report.job
   policy = state.jobs.get(job) else default_policy
@@ -94,6 +112,19 @@ spec fn verdict_due(state: State, report: Report) -> scoring.Verdict {
 // Marks a flag as a false alarm, so that its run counts in later baselines. If it's already been
 // cleared, the first clearance stands.
 pub fn clear(edit state: State, id: Str, clearance: Clearance) -> Run {
+  // Every flag can be cleared, and nothing else can.
+  claim succeeds == ((old state).runs.row(id)?.verdict is some(:flagged(_)))
+  claim if succeeds and (old state).runs.row(id) is some(was) {
+    state.runs.row(id) == some(result)
+      and result.report == was.report
+      and result.verdict == was.verdict
+      and result.clearance == some(was.clearance else clearance)
+  }
+
+  // No other run changes, and nor do any settings.
+  claim state.runs.differs_only_at((old state).runs, id) and identical(state.jobs, (old state).jobs)
+  claim if fails { identical(state, old state) }
+
   var run = error.found(state.runs.get(id))
   if not run.was_flagged() {
     fail error.conflict("this run wasn't flagged", code: "not_flagged")
