@@ -103,7 +103,7 @@ pub fn record(edit state: State, id: Str, report: Report) -> Run {
 
 spec fn policy_of(state: State, job: Str) -> Policy { state.jobs.row(job) else default_policy }
 
-spec fn verdict_due(state: State, report: Report) -> scoring.Verdict {
+pub spec fn verdict_due(state: State, report: Report) -> scoring.Verdict {
   policy = policy_of(state, report.job)
   durations = baseline_runs(state, report.job, policy).map(run => run.report.duration_ms)
   scoring.score(report.duration_ms, durations, run_count(state, report.job), policy)

@@ -2,6 +2,7 @@
 import json { Json }
 import server/saved_state { Tx }
 import server/store
+import ./history
 import ./scoring { Comparison, Millis, Policy, Verdict }
 
 pub type JobName = Text where is_job_name(it), "must be 1 to 200 bytes of printable text"
@@ -81,6 +82,15 @@ pub State is saved_state.Stored {
 
     kept_history = tx.keeps_rule("a run is never rewritten or removed", history_is_fixed)
     proved require kept_history
+
+    // This is only proved, since testing it would score each run a second time.
+    if not tx.skips_proof {
+      proved require every id: Text {
+        if before.runs.row(id) is none and runs.row(id) is some(run) {
+          run.verdict == history.verdict_due(before, run.report)
+        }
+      }
+    }
 
     cleared_by_caller = runs.all_changes(before.runs, (_, old_run, new_run) => {
       if new_run?.clearance == old_run?.clearance { return true }
