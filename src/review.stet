@@ -5,7 +5,7 @@ import time
 import server/http { Request, Response, SignedIn }
 import server/sheets
 import server/verbs { Verbs }
-import ./state { database }
+import ./state { database, Run, State }
 import ./views { RunView }
 
 pub fn add_routes(edit router: http.Router<Text>) {
@@ -52,16 +52,30 @@ fn or_blank<T: Shown>(value: T?) -> Text {
   if value is some(shown) { "{shown}" } else { "" }
 }
 
-// Cleared flags are included, since the review also needs to see the false alarms.
+// The ids of the period's flagged runs, oldest start first. Cleared flags are included, since the
+// review also needs to see the false alarms.
+fn flags_in(state: State, period: Period) -> List<Text> {
+  claim every id: Text {
+    result.has(id)
+      == (state.runs.row(id) is some(run) and run.verdict is :flagged(_) and period.covers(run))
+  }
+
+  (start, end) = (period.from.start_of_day(), period.to.start_of_day() + 24h)
+  state.runs.all_by(it => it.flags).from(start).before(end).keys()
+}
+
+spec fn Period.covers(self, run: Run) -> Bool {
+  day = run.report.started_at.micros().floor_div(86_400_000_000)
+  @from.day_number() <= day <= @to.day_number()
+}
+
 fn download(_: SignedIn<Text>, request: Request, period: Period) -> Response {
   error.check(period.from <= period.to, "from is later than to", code: "bad_period")
-  (start, end) = (period.from.start_of_day(), period.to.start_of_day() + 24h)
-
   database.read(request, state => {
     var sheet = csv.Writer.for_people(',', Column.all.map(column => column.format))
     sheet.write_row(Column.all.map(column => "{column.name}"))
-    for row in state.runs.all_by(it => it.flags).from(start).before(end) {
-      run = RunView.of(row.key(), row.value())
+    for id in flags_in(state, period) {
+      run = RunView.of(id, state.runs.get(id) else panic("flags_in only gives saved runs"))
       sheet.write_row(Column.all.map(column => cell(run, column)))
     }
 

@@ -122,6 +122,11 @@ spec fn is_past_threshold(duration: Int, baseline: Baseline, threshold: Threshol
 // Returns how many MADs the duration is from the median, or none if the MAD is zero. It's rounded
 // up, so it's over a threshold exactly when the true ratio is.
 pub fn Baseline.mads_from_median(self, duration: Millis) -> Mads? {
+  claim (result is none) == (@mad_ms == 0)
+  claim if result is some(mads) {
+    (mads.units - 1) * @mad_ms < 100 * (duration - @median_ms).abs() <= mads.units * @mad_ms
+  }
+
   if @mad_ms == 0 { return none }
   Mads.units((100 * distance(duration, @median_ms)).ceil_div(@mad_ms))
 }

@@ -32,6 +32,17 @@ pub data RunView {
 pub RunView is Json { writes_null = true }
 
 pub fn RunView.of(id: Str, run: Run) -> RunView {
+  claim result.id == id and result.job == run.report.job
+  claim result.started_at == run.report.started_at and result.duration_ms == run.report.duration_ms
+  claim (result.status is :flagged) == (run.verdict is :flagged(_) and run.clearance is none)
+  claim (result.status is :cleared) == (run.clearance is not none)
+  claim (result.status is :normal) == (run.verdict is :normal(_))
+  claim if run.verdict is :normal(used) | :flagged(used) {
+    result.baseline == some(used.baseline)
+      and result.threshold == some(used.threshold)
+      and result.mads_from_median == used.baseline.mads_from_median(run.report.duration_ms)
+  }
+
   used = run.verdict.comparison()
   RunView {
     id,
