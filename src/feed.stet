@@ -35,26 +35,62 @@ fn poll(caller: SignedIn<Text>, edit out: http.Stream, request: Request, positio
 }
 
 fn batch_after(state: State, seen: Str) -> Batch {
+  // The client's position never moves past an event that it isn't sent.
+  claim if succeeds { has_every_event(result.events, state, seen, result.next) }
+
   // After a restore from a backup, the client may be showing flags that no longer exist.
   if seen != beginning and state.runs.count_by(it => it.events, seen) == 0 {
     fail error.new(410, "that event isn't known, so start again", code: "unknown_event")
   }
 
-  var batch = Batch { events: [], next: seen }
-  for (id, run) in state.runs.all_by(it => it.events).after(seen).limit(batch_size).to_list() {
-    // A cleared run is in the index twice, and its flag comes first.
-    event = if id > batch.next {
-      Event { id, run: RunView.of(id, Run { ..run, clearance: none }) }
-    } else {
-      clearance = run.clearance else panic("only a clearance indexes a run a second time")
-      Event { id: clearance.id, run: RunView.of(id, run) }
+  waiting = state.runs.all_by(it => it.events).after(seen).limit(batch_size)
+  next = waiting.map(row => row.walk_key()).last() else seen
+  Batch { events: in_order(events_between(state, seen, next)), next }
+}
+
+// The events after `seen`, up to and including `last`. A run that was both flagged and cleared in
+// that time is found twice, so its events are repeated.
+fn events_between(state: State, seen: Str, last: Str) -> List<Event> {
+  claim has_every_event(result, state, seen, last)
+
+  var events = List<Event>()
+  runs = state.runs.all_by(it => it.events).after(seen).through(last).to_list()
+  for at, (id, run) in runs {
+    invariant every i in 0..at { has_events_of(events, runs[i].0, runs[i].1, seen, last) }
+
+    if seen < id <= last {
+      events.push(Event { id, run: RunView.of(id, Run { ..run, clearance: none }) })
     }
 
-    batch.next = event.id
-    batch.events.push(event)
+    if run.clearance is some(clearance) and seen < clearance.id <= last {
+      events.push(Event { id: clearance.id, run: RunView.of(id, run) })
+    }
   }
 
-  batch
+  events
+}
+
+// Sorts the events, and drops repeats.
+fn in_order(take events: List<Event>) -> List<Event> {
+  claim every event in old events { result.has(event) }
+
+  events.sort_by(event => event.id[..])
+  events.dedup()
+  events
+}
+
+spec fn has_every_event(events: [Event], state: State, seen: Str, last: Str) -> Bool {
+  every id: Text {
+    if state.runs.row(id) is some(run) { has_events_of(events, id, run, seen, last) }
+  }
+}
+
+spec fn has_events_of(events: [Event], id: Str, run: Run, seen: Str, last: Str) -> Bool {
+  is_flag_due = run.verdict is :flagged(_) and seen < id <= last
+  is_clearance_due = run.clearance is some(clearance) and seen < clearance.id <= last
+  (not is_flag_due or events.any(event => event.run.id == id and event.run.status is :flagged))
+    and (not is_clearance_due
+      or events.any(event => event.run.id == id and event.run.status is :cleared))
 }
 
 fn latest_id(state: State) -> Text {

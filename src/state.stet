@@ -101,10 +101,25 @@ pub State is saved_state.Stored {
       tx.keeps_rule("a flag is cleared once, in the caller's name", cleared_by_caller)
     proved require kept_clearances
 
+    // A dashboard only asks for the events after its last one, so it would never see any other.
+    events_in_order = runs.all_changes(before.runs, (id, old_run, new_run) => {
+      run = new_run else return true
+      was = old_run else return not run.was_flagged() or is_next_event(before, after, id)
+      clearance = run.clearance else return true
+      was.clearance is not none or is_next_event(before, after, clearance.id)
+    })
+
+    tx.guard_rule("a new event sorts after all the earlier ones", events_in_order)
+
     // A scheduler's key has no account.
     is_engineer = tx.members.get(tx.user_id) is not none
     only_engineers =
       is_engineer or runs.all_changes(before.runs, (_, _, new_run) => new_run?.clearance is none)
     tx.guard_rule("only an engineer clears a flag", only_engineers)
   }
+}
+
+fn is_next_event(before: State, after: State, id: Str) -> Bool {
+  before.runs.all_by(it => it.events).from(id).limit(1).keys().is_empty()
+    and after.runs.count_by(it => it.events, id) == 1
 }

@@ -9,13 +9,13 @@ fn new_run(job: JobName, verdict: Verdict) -> Run {
 }
 
 // Returns the name of the rule that the edit breaks, or "". It starts from one open flag and one
-// cleared flag. The caller is "ann", who has no account.
+// cleared flag, and its latest event is "slow". The caller is "ann", who has no account.
 fn broken_by(make_edit: fn(edit State)) -> Text {
   var before = State {}
   before.runs.insert("slow", new_run("backup", :flagged(used)))
   before.runs.insert("cleared", Run {
     ..new_run("vacuum", :flagged(used)),
-    clearance: clearance_by("bo"),
+    clearance: clearance_by("bo", id: "earlier"),
   })
 
   var after = copy before, tx = saved_state.fake_tx("ann", Moment.epoch())
@@ -33,8 +33,8 @@ test "a run is never rewritten or removed" {
   expect broken_by(state => state.runs.put("slow", new_run("backup", :normal(used)))) == rule
 }
 
-fn clearance_by(engineer_id: Str) -> Clearance {
-  Clearance { id: "1", engineer_id, engineer_name: "Ann", at: Moment.epoch() }
+fn clearance_by(engineer_id: Str, id: Str = "then") -> Clearance {
+  Clearance { id, engineer_id, engineer_name: "Ann", at: Moment.epoch() }
 }
 
 fn set_clearance(edit state: State, id: Str, clearance: Clearance?) {
@@ -49,6 +49,24 @@ test "a flag is cleared once, in the caller's name" {
 
   born_cleared = Run { ..new_run("etl", :flagged(used)), clearance: clearance_by("ann") }
   expect broken_by(state => state.runs.insert("new", born_cleared)) == rule
+}
+
+test "a new event sorts after all the earlier ones" {
+  rule = "a new event sorts after all the earlier ones"
+  flagged = new_run("etl", :flagged(used))
+  expect broken_by(state => state.runs.insert("then", flagged)) == ""
+  expect broken_by(state => state.runs.insert("past", flagged)) == rule
+  for id in ["past", "slow"] {
+    expect broken_by(state => set_clearance(edit state, "slow", clearance_by("ann", id))) == rule
+  }
+
+  // A batch could end between two events that share an id.
+  shares_an_id = broken_by(state => {
+    state.runs.insert("then", flagged)
+    set_clearance(edit state, "slow", clearance_by("ann", id: "then"))
+  })
+
+  expect shares_an_id == rule
 }
 
 test "a caller who has no account can't clear a flag" {
