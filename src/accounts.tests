@@ -1,5 +1,9 @@
+import tasks
 import server/scenarios { anonymous, as_user }
-import ./scenes { configure, credentials, logged_in, new_engineer, with_server }
+import ./scenes {
+  clear_flag, configure, credentials, logged_in, new_engineer, new_scheduler, report, warm_up,
+  with_server,
+}
 
 with scenarios
 
@@ -41,5 +45,24 @@ test "an engineer can replace the password that the admin chose, and log out" {
     renewed = as_user("ann").with_login(changed)
     expect renewed.post("/logout", "").status() == 204
     expect configure(renewed, "backup").status() == 401
+  })
+}
+
+test "an engineer who's removed as they write either gets it saved or is refused" {
+  with_server(() => {
+    (cron, ann, root) = (new_scheduler(), new_engineer("ann"), logged_in("root"))
+    warm_up(cron, "backup")
+    slow = report(cron, "backup", 4, 9_000)
+    account = "/engineers/{root.get("/engineers").text_at("engineers.1.id")}"
+    statuses = simulate(only: [], () => tasks.map_index(3, i => match i {
+      0 => root.delete(account).status()
+      1 => clear_flag(ann, slow).status()
+      else => configure(ann, "backup", window: 7).status()
+    }))
+
+    is_cleared = root.get("/flags").int_at("flags.size") == 0
+    is_configured = root.get("/job?name=backup").int_at("settings.window") == 7
+    expect statuses
+      == [204, if is_cleared { 200 } else { 401 }, if is_configured { 200 } else { 401 }]
   })
 }

@@ -5,7 +5,7 @@ import ./scoring { Millis, Policy }
 import ./state { Clearance, Report, Run, State }
 
 // The settings of a job that reports a run before anyone has configured it.
-const default_policy = Policy { threshold: 5, window: 30, min_history: 10 }
+pub const default_policy = Policy { threshold: 5, window: 30, min_history: 10 }
 
 spec fn is_suspect(run: Run) -> Bool { run.verdict is :flagged(_) and run.clearance is none }
 

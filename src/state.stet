@@ -73,7 +73,7 @@ pub State is saved_state.Stored {
 
   // This runs after every change, whichever route made it. If a rule is broken, nothing is saved.
   fn rules(before: State, after: State, edit tx: Tx) {
-    State { jobs: _, runs } = after  // A new table won't compile until it's listed here.
+    State { jobs, runs } = after  // A new table won't compile until it's listed here.
 
     history_is_fixed = runs.all_changes(before.runs, (_, old_run, new_run) => {
       was = old_run else return true
@@ -115,7 +115,15 @@ pub State is saved_state.Stored {
     is_engineer = tx.members.get(tx.user_id) is not none
     only_engineers =
       is_engineer or runs.all_changes(before.runs, (_, _, new_run) => new_run?.clearance is none)
-    tx.guard_rule("only an engineer clears a flag", only_engineers)
+    kept_only_engineers = tx.keeps_rule("only an engineer clears a flag", only_engineers)
+    proved require kept_only_engineers
+
+    // A job's first report saves the default settings.
+    only_adds_defaults = jobs.all_changes(before.jobs, (_, old_policy, new_policy) => {
+      old_policy is none and new_policy == history.default_policy
+    })
+
+    tx.guard_rule("only an engineer chooses a job's settings", is_engineer or only_adds_defaults)
   }
 }
 

@@ -3,6 +3,7 @@
 import ./scoring { Baseline }
 
 const used = Comparison { baseline: Baseline { runs: 3, median_ms: 5, mad_ms: 0 }, threshold: 5 }
+const lax = Policy { threshold: 1_000, window: 30, min_history: 10 }
 
 fn new_run(job: JobName, verdict: Verdict) -> Run {
   Run { report: Report { job, started_at: Moment.epoch(), duration_ms: 9 }, verdict }
@@ -12,6 +13,7 @@ fn new_run(job: JobName, verdict: Verdict) -> Run {
 // cleared flag, and its latest event is "slow". The caller is "ann", who has no account.
 fn broken_by(make_edit: fn(edit State)) -> Text {
   var before = State {}
+  before.jobs.insert("backup", lax)
   before.runs.insert("slow", new_run("backup", :flagged(used)))
   before.runs.insert("cleared", Run {
     ..new_run("vacuum", :flagged(used)),
@@ -72,4 +74,12 @@ test "a new event sorts after all the earlier ones" {
 test "a caller who has no account can't clear a flag" {
   broken = broken_by(state => set_clearance(edit state, "slow", clearance_by("ann")))
   expect broken == "only an engineer clears a flag"
+}
+
+test "a caller who has no account can only give a new job the default settings" {
+  rule = "only an engineer chooses a job's settings"
+  expect broken_by(state => state.jobs.put("etl", history.default_policy)) == ""
+  expect broken_by(state => state.jobs.put("etl", lax)) == rule
+  expect broken_by(state => state.jobs.put("backup", history.default_policy)) == rule
+  expect broken_by(state => state.jobs.remove("backup")) == rule
 }
