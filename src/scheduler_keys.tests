@@ -1,5 +1,8 @@
 import server/scenarios { anonymous }
-import ./scenes { configure, logged_in, new_engineer, new_scheduler, report, with_server }
+import server/two_worlds
+import ./scenes {
+  clear_flag, configure, logged_in, new_engineer, new_scheduler, report, warm_up, with_server,
+}
 
 with scenarios
 
@@ -26,5 +29,22 @@ test "a new key takes an admin and their password, and outlasts that password" {
     change = `{"password":"root password","new_password":"another secret"}`
     expect root.post("/password", change).status() == 200
     expect report(cron, "backup", 1, 5).status() == 201
+  })
+}
+
+test "nobody but an admin can tell that a key was made" {
+  set_time_limit(5m)
+  two_worlds.run(with_server, worlds => {
+    (cron, ann, root) = (new_scheduler(), new_engineer("ann"), logged_in("root"))
+    _ = worlds.secretly(
+      owner: root,
+      outsiders: [ann, cron, anonymous()],
+      () => root.post("/keys", `{"label":"payroll","password":"root password"}`),
+    )
+
+    // The test can't make up a flag to clear.
+    warm_up(cron, "backup")
+    slow = report(cron, "backup", 4, 9_000)
+    for outsider in [anonymous(), cron, ann] { _ = clear_flag(outsider, slow) }
   })
 }
