@@ -67,22 +67,48 @@ with its new status, and a dashboard that was away is sent what it missed, 100 e
 
 ## What's proved, and what's tested
 
-Proved, taking the store's library at its word:
+The proofs take the store's library at its word. They're about what's saved and what's read back, and
+stop short of HTTP: reading a request, knowing its caller, and writing JSON or CSV are only tested.
+
+**Proved of scoring:**
 - The median and the MAD are exact. The median of an odd-length window is one of its values, and
   for an even length it's the midpoint of the middle two, with a half rounded up.
 - A scored run is flagged exactly when it's more than the threshold from the median. When the MAD
   is zero, that's any run which differs from the median.
-- A run goes unscored exactly when its job's count of runs is below the minimum history, or its
-  baseline is empty. Counting the runs is only tested.
-- The baseline that a new run is recorded against has only that job's saved runs, and none with an
-  uncleared flag. It leaves out no other run, unless the window is full of ones that started no
-  earlier. That no run is in it twice is only tested.
-- No route removes a saved run or changes its report or verdict. A clearance is saved only on an
-  open flag and under the caller's id, and is never changed.
+- A run goes unscored exactly when its job has fewer saved runs than the minimum history, or its
+  baseline is empty.
+- A baseline has only that job's saved runs, no more than the window, and none with an uncleared
+  flag. It leaves out no other run, unless the window is full of ones that started no earlier.
 
-Checked at every change: whoever clears a flag has an engineer's account, and a job has one run for
-each start time.
+**Proved of every route,** including any that's added later:
+- A new run is saved with the verdict that it's due by those rules, from the runs and settings as
+  they were just before that change. This isn't checked again at run time.
+- No saved run is removed, or has its report or verdict changed.
+- A clearance is saved only on an open flag, under the id of a caller who has an engineer's account,
+  and is never changed.
 
-Only tested: who may call each route, that replies, lists, the feed and the spreadsheet show the
-right runs and numbers, and that an acknowledged run survives crashes, disk faults, retries and
-simultaneous reports. The flags are also compared with a plain model on generated histories.
+**Proved of the functions that today's routes call:**
+- A repeated report finds the saved run that has its job and start time.
+- Recording a run changes no other run and no settings, except that a new job gets the defaults.
+- Any flag can be cleared, and nothing else can. Clearing changes only that run's clearance, and
+  the first one stands.
+- A run is shown with its own report, status, baseline, threshold and distance from the median.
+- A spreadsheet is made from all the flagged or cleared runs that started on its days, and no
+  others. That each gets one row, in order and with the right cells, is only tested.
+- A batch of the feed has every saved flag and clearance from the client's position up to its
+  `next`. That `next` moves on, that events come once and in order, and that a waiting client is
+  woken are only tested.
+
+**Checked at run time:** on every call, that no run is in a baseline twice. At every change, that a
+job has one run for each start time, that only an engineer chooses a job's settings, and that a new
+flag or clearance sorts after all the earlier ones, so that it can't land behind a dashboard's
+position.
+
+**Only tested:**
+- Who may call each route, and that only an admin can tell that a key was made.
+- That each route passes on what it was sent, and that the lists and their pages are right. All of
+  the replies about jobs and runs, the feed and the spreadsheet are compared with a plain model on
+  generated histories (src/replies.tests).
+- That an acknowledged run survives crashes, disk faults, retries and simultaneous reports.
+- That the built server takes the largest window, and exports 270,000 flags in a sheet of over
+  128 MiB (test/). The 507 for an export that needs over 1 GiB isn't tested.
