@@ -74,3 +74,12 @@ test "whatever fails, an acknowledged run is kept and a retry doesn't count twic
     expect report(cron, "backup", 6, 1_000).int_at("baseline.runs") == 5
   })
 }
+
+test "a start that its offset puts before the year 0 is refused, since no sheet could show it" {
+  with_server(() => {
+    cron = new_scheduler()
+    warm_up(cron, "backup")
+    expect report_at(cron, "backup", "0000-01-01T00:59:59.999999+01:00", 9_000).status() == 400
+    expect report_at(cron, "backup", "0000-01-01T01:00:00+01:00", 9_000).status() == 201
+  })
+}
