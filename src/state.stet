@@ -1,5 +1,6 @@
 // The stored data, and the rules that every change to it follows.
 import json { Json }
+import time
 import server/saved_state { Tx }
 import server/store
 import ./history
@@ -14,6 +15,11 @@ fn is_job_name(name: Str) -> Bool {
 // What a scheduler says about a run that has finished.
 pub data Report { job: JobName, started_at: Moment, duration_ms: Millis }
 pub Report is Json
+
+// A Moment reaches further than the dates that an export's period is given in.
+pub fn Report.has_date(self) -> Bool {
+  time.DayNumber.of(@started_at.micros().floor_div(86_400_000_000)) is not none
+}
 
 // Who called a flag a false alarm. Their name is kept for after their account has gone.
 pub data Clearance { id: Text, engineer_id: Text, engineer_name: Text, at: Moment }
@@ -91,6 +97,15 @@ pub State is saved_state.Stored {
         }
       }
     }
+
+    // This isn't a `where` on Report, since an earlier release could save a run that breaks it.
+    has_dates = runs.all_changes(before.runs, (_, old_run, new_run) => {
+      run = new_run else return true
+      old_run is not none or run.report.has_date()
+    })
+
+    kept_dates = tx.keeps_rule("a new run starts on a day that can be exported", has_dates)
+    proved require kept_dates
 
     cleared_by_caller = runs.all_changes(before.runs, (_, old_run, new_run) => {
       if new_run?.clearance == old_run?.clearance { return true }

@@ -35,6 +35,24 @@ test "a run is never rewritten or removed" {
   expect broken_by(state => state.runs.put("slow", new_run("backup", :normal(used)))) == rule
 }
 
+fn add_run_at(edit state: State, started_at: Moment) {
+  report = Report { job: "etl", started_at, duration_ms: 9 }
+  state.runs.insert("new", Run { report, verdict: :unscored })
+}
+
+test "a new run starts on a day that can be exported" {
+  first = time.Date { year: 0, month: 1, day: 1 }.start_of_day()
+  last = time.Date { year: 9999, month: 12, day: 31 }.start_of_day() + 24h - 1us
+  for start in [first, last] {
+    expect broken_by(state => add_run_at(edit state, start)) == ""
+  }
+
+  for start in [first - 1us, last + 1us] {
+    expect broken_by(state => add_run_at(edit state, start))
+      == "a new run starts on a day that can be exported"
+  }
+}
+
 fn clearance_by(engineer_id: Str, id: Str = "then") -> Clearance {
   Clearance { id, engineer_id, engineer_name: "Ann", at: Moment.epoch() }
 }
