@@ -83,6 +83,7 @@ stop short of HTTP: reading a request, knowing its caller, and writing JSON or C
 **Proved of every route,** including any that's added later:
 - A new run is saved with the verdict that it's due by those rules, from the runs and settings as
   they were just before that change. This isn't checked again at run time.
+- A new run starts on a day that a spreadsheet can be asked for.
 - No saved run is removed, or has its report or verdict changed.
 - A clearance is saved only on an open flag, under the id of a caller who has an engineer's account,
   and is never changed.

@@ -30,6 +30,7 @@ fn report_run(scheduler: SignedIn<Text>, request: Request, report: Report) -> Re
 
     is_plausible = report.started_at <= tx.now + max_clock_lead
     error.check(is_plausible, "started_at is more than a day in the future", code: "future_start")
+    error.check(report.has_date(), "started_at isn't in the years 0 to 9999 UTC", code: "bad_start")
 
     id = tx.new_id()
     http.json_of(201, RunView.of(id, history.record(edit state, id, report)))
