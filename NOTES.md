@@ -55,5 +55,7 @@ Each has the answer that the program gives today.
 - All engineers share all jobs, and any key may report any job. An admin is also an engineer, and
   can't be removed by an admin.
 - A key works until it's revoked, even if its maker's password changes. At most 10,000 exist at once.
+- The log has the id of each key that's revoked, engineer who's removed and flag that's cleared, so
+  that those can be repeated after a restore. It never has a key, a token or a password.
 - A removed engineer's name stays on the flags that they cleared.
 - Runs are kept for good.

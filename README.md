@@ -107,6 +107,7 @@ position.
 
 **Only tested:**
 - Who may call each route, and that only an admin can tell that a key was made.
+- That no route logs a key, a token or a password.
 - That each route passes on what it was sent, and that the lists and their pages are right. All of
   the replies about jobs and runs, the feed and the spreadsheet are compared with a plain model on
   generated histories (src/replies.tests).

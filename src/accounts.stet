@@ -68,6 +68,7 @@ fn add(admin: Staff<Text>, request: Request, new: NewEngineer) -> Response {
 fn remove(admin: Staff<Text>, request: Request, id: Str) -> Response {
   database.write(request, admin, (_, tx) => {
     members.remove_account(edit tx, id, members.as_staff(admin), database)
+    tx.log_after_commit("engineer {id} removed by {tx.user_id}")
     http.empty(204)
   })
 }

@@ -39,6 +39,8 @@ fn clear(caller: SignedIn<Text>, request: Request, id: Str) -> Response {
       at: tx.now,
     }
 
-    http.json_of(200, RunView.of(id, history.clear(edit state, id, clearance)))
+    run = history.clear(edit state, id, clearance)
+    if run.clearance == clearance { tx.log_after_commit("flag {id} cleared by {tx.user_id}") }
+    http.json_of(200, RunView.of(id, run))
   })
 }

@@ -37,11 +37,10 @@ pub fn main() {
   system.private_file_modes()  // so that this machine's other users can't read what it saves
   host = settings.host("HOST") else "127.0.0.1"
   port = settings.port("PORT") else 8080
-  http_config = http.Config {
-    max_body: 65_536,
-    staff_role: accounts.admin_role,
-    logged_params: ["id"],  // The log shows each write's :id, so it mustn't be a secret.
-  }
+
+  // Don't set logged_params, since a caller may send a secret in place of an id. A route logs an id
+  // itself, once it has found it.
+  http_config = http.Config { max_body: 65_536, staff_role: accounts.admin_role }
 
   // Check the settings first, since opening the data may upgrade it, and that can't be undone.
   http_config.validate(host)

@@ -47,6 +47,7 @@ fn list(_: Staff<Text>) -> KeyList {
 fn revoke(admin: Staff<Text>, request: Request, id: Str) -> Response {
   database.write(request, admin, (_, tx) => {
     api_keys.revoke(edit tx, :team(team), id)
+    tx.log_after_commit("key {id} revoked by {tx.user_id}")
     http.empty(204)
   })
 }
