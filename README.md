@@ -114,3 +114,10 @@ position.
 - That an acknowledged run survives crashes, disk faults, retries and simultaneous reports.
 - That the built server takes the largest window, and exports 270,000 flags in a sheet of over
   128 MiB (test/). The 507 for an export that needs over 1 GiB isn't tested.
+
+The gate leaves out slow/heavy_reads.stet, which fills a server and then makes the costliest request
+to each route that reads runs. To run it:
+
+    stet build && stet build slow/heavy_reads.stet --dev -o tmp/heavy_reads
+    top=$PWD; cd "$(mktemp -d)"
+    PROGRAM=$top/tmp/main PORT=8123 URL=http://127.0.0.1:8123 $top/tmp/heavy_reads 2> log
