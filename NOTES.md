@@ -50,7 +50,11 @@ Each has the answer that the program gives today.
   flagged gets 409.
 - `mads_from_median` is rounded up to two places, and is null or blank when the MAD is zero.
 - An export's days are in UTC, and both are included. It has cleared flags too, oldest start first.
-- An export that needs over 1 GiB of memory gets 507, and has to be split into shorter periods.
+- An export of any size is sent as it's read. It has every flag that was saved before it began, and
+  may or may not show later flags and clearances. It breaks off if its engineer is signed out.
+- An engineer may have 20 exports under way at once, and another gets 429.
+- In the sheet, a ' comes before a run's id, and before a name that would be taken for a formula or
+  a number.
 - The feed answers 410 to a position that it doesn't know, as after a restore from a backup.
 - All engineers share all jobs, and any key may report any job. An admin is also an engineer, and
   can't be removed by an admin.

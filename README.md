@@ -94,8 +94,9 @@ stop short of HTTP: reading a request, knowing its caller, and writing JSON or C
 - Any flag can be cleared, and nothing else can. Clearing changes only that run's clearance, and
   the first one stands.
 - A run is shown with its own report, status, baseline, threshold and distance from the median.
-- A spreadsheet is made from all the flagged or cleared runs that started on its days, and no
-  others. That each gets one row, in order and with the right cells, is only tested.
+- A spreadsheet is made in pieces. Each has only flagged or cleared runs from its starting place to
+  the end of the period, and leaves none out unless it's full of earlier ones. That the pieces join
+  up, so that each flag gets one row, in order and with the right cells, is only tested.
 - A batch of the feed has every saved flag and clearance from the client's position up to its
   `next`. That `next` moves on, that events come once and in order, and that a waiting client is
   woken are only tested.
@@ -112,8 +113,8 @@ position.
   the replies about jobs and runs, the feed and the spreadsheet are compared with a plain model on
   generated histories (src/replies.tests).
 - That an acknowledged run survives crashes, disk faults, retries and simultaneous reports.
-- That the built server takes the largest window, and exports 270,000 flags in a sheet of over
-  128 MiB (test/). The 507 for an export that needs over 1 GiB isn't tested.
+- That the built server takes the largest window, exports 270,000 flags in a sheet of over 128 MiB,
+  and still exports when it's short of memory or other downloads have stalled (test/).
 
 The gate leaves out slow/heavy_reads.stet, which fills a server and then makes the costliest request
 to each route that reads runs. To run it:

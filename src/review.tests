@@ -1,4 +1,5 @@
-import server/scenarios { Reply, anonymous }
+import tasks
+import server/scenarios { Reply, TestClient, anonymous }
 import ./scenes { clear_flag, logged_in, new_scheduler, report, report_at, warm_up, with_server }
 
 with scenarios
@@ -41,6 +42,42 @@ test "a period covers both of its days in full, and every job that starts at the
     expect rows_of(root.get("/flags.csv?from=2027-01-11&to=2027-01-11")).size == 3
     expect rows_of(root.get("/flags.csv?from=2027-01-12&to=2027-01-18")).size == 1
     expect rows_of(root.get("/flags.csv?from=0000-01-01&to=9999-12-31")).size == 9
+  })
+}
+
+// Gives three jobs a flag at each of so many moments, and returns the cells of their ids in order.
+fn add_tied_flags(cron: TestClient, moments: Int) -> List<Text> {
+  (jobs, start) = (["backup", "etl", "vacuum"], time.Date { year: 2027, month: 1, day: 4 })
+  for job in jobs { warm_up(cron, job) }
+  List.filled_by(3 * moments, i => {
+    "'" + report_at(cron, jobs[i % 3], "{start.start_of_day() + (i / 3) * 1m}", 1).text_at("id")
+  })
+}
+
+fn ids_in(sheet: Reply) -> List<Text> { rows_of(sheet)[1..].map(row => row[Int(Column.run_id)]) }
+
+test "a sheet has each flag once, though its pieces end in ties and flags arrive meanwhile" {
+  set_time_limit(5m)
+  with_server(() => {
+    (cron, root) = (new_scheduler(), logged_in("root"))
+    ids = add_tied_flags(cron, rows_at_once - 100)
+    sheet = root.get(week)
+    expect ids_in(sheet) == ids
+    expect sheet.body.starts_with("\u{feff}job,") and sheet.body.count("\u{feff}") == 1
+
+    // The new flag comes early in the sheet, so it moves the rest along.
+    (during, added) = simulate(
+      only: [],
+      () => tasks.all(
+        () => ids_in(root.get(week)),
+        () => {
+          _ = root.post("/flags/{ids[rows_at_once].trim_prefix("'")}/clear", "")
+          "'" + report_at(cron, "etl", "2027-01-04T00:00:30Z", 1).text_at("id")
+        },
+      ),
+    )
+
+    expect during.filter(id => id != added) == ids and during.count(id => id == added) <= 1
   })
 }
 

@@ -42,9 +42,9 @@ pub data RunIndexes {
   // down during a long burst of flagged runs.
   trusted: store.Index<(Text, Moment)>,
 
-  // These two are by start time, across all jobs.
-  flags: store.Index<Moment>,
-  open_flags: store.Index<Moment>,
+  // These two are by start time, across all jobs. The id lets a walk go on from within a tie.
+  flags: store.Index<(Moment, Text)>,
+  open_flags: store.Index<(Moment, Text)>,
 
   // The ids of flagged runs and of clearances, which sort in the order that they were saved.
   events: store.Index<Text>,
@@ -56,12 +56,16 @@ pub RunIndexes is store.Indexes<Text, Run> {
     @by_job.add_unique((job, started_at))
     @job.add(job)
     if run.was_flagged() {
-      @flags.add(started_at)
+      @flags.add((started_at, id))
       @events.add(id)
     }
 
     if run.clearance is some(clearance) { @events.add(clearance.id) }
-    if run.has_open_flag() { @open_flags.add(started_at) } else { @trusted.add((job, started_at)) }
+    if run.has_open_flag() {
+      @open_flags.add((started_at, id))
+    } else {
+      @trusted.add((job, started_at))
+    }
   }
 }
 

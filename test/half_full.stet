@@ -1,4 +1,5 @@
-// A server whose runs take about half of its memory can still export them.
+// A server whose runs take about half of its memory can still export them, even while
+// other downloads have stalled.
 import csv
 import tasks
 import web
@@ -7,6 +8,10 @@ import ./served { longest_ms, report }
 const job = "\"".repeat(200)
 const schedulers = 50
 const flags_each = 2_000
+const max_downloads = 20
+
+const path: Url = "/flags.csv?from=1970-01-01&to=1970-01-01"
+const whole = web.Request { max_body: 1 << 30 }
 
 fn main() {
   server = served.start(memory: "128M")
@@ -19,11 +24,27 @@ fn main() {
     }
   })
 
-  sheet =
-    engineer.request("/flags.csv?from=1970-01-01&to=1970-01-01", web.Request { max_body: 1 << 30 })
-  if csv.rows(sheet.text(), ',').size != 1 + schedulers * flags_each {
+  // The sheet is far larger than a socket's buffers, so these stay under way.
+  var stalled = List<web.Call>()
+  for _ in 1..max_downloads { stalled.push(engineer.open(path, whole)) }
+  if csv.rows(engineer.request(path, whole).text(), ',').size != 1 + schedulers * flags_each {
     panic("the sheet doesn't have every flag")
   }
 
+  stalled.push(engineer.open(path, whole))
+  if engineer.send(path, whole).status() != 429 { panic("an engineer has too many downloads") }
+  _ = report(scheduler, job, 48h, 0)
+
+  _ = engineer.request("/logout", web.Request { method: "POST" })
+  for call in take stalled {
+    if is_sent_whole(call) { panic("a download outlasted its session") }
+  }
+
   served.stop(server)
+}
+
+fn is_sent_whole(take call: web.Call) -> Bool {
+  loop {
+    if (call.next_text() catch _ { return false }) is none { return true }
+  }
 }

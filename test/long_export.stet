@@ -12,7 +12,7 @@ const schedulers = 100
 const flags_each = 2_700
 const flags = schedulers * flags_each
 
-// The sheet's buffer doubles as it grows, so past this size it needs more than the usual 256 MiB.
+// A buffer doubles as it grows, so one past this size would need more than a request's 256 MiB.
 const large_sheet_bytes = 128 << 20
 
 fn main() {
@@ -36,7 +36,7 @@ fn main() {
 fn export(engineer: web.Client) -> List<Text> {
   sheet =
     engineer.request("/flags.csv?from=1970-01-01&to=1970-12-31", web.Request { max_body: 1 << 30 })
-  if sheet.body.size <= large_sheet_bytes { panic("the sheet is too small to test its allowance") }
+  if sheet.body.size <= large_sheet_bytes { panic("the sheet is small enough to build in memory") }
 
   var rows = csv.reader(sheet.text(), ','), ids = List<Text>()
   _ = rows.next()  // the header

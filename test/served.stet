@@ -64,7 +64,12 @@ pub fn report(scheduler: web.Client, job: Str, start_time: Duration, duration_ms
 }
 
 // Like `report`, but returns none if the server is too full to save the run.
-pub fn try_report(scheduler: web.Client, job: Str, start_time: Duration, duration_ms: Int) -> Text? {
+pub fn try_report(
+  scheduler: web.Client,
+  job: Str,
+  start_time: Duration,
+  duration_ms: Int,
+) -> Text? {
   body = json.encode(Report { job, started_at: Moment.epoch() + start_time, duration_ms })
   request = web.Request { method: "POST", body: :bytes("application/json", body.bytes) }
   result = scheduler.send("/runs", request)
