@@ -10,7 +10,8 @@ import ./state { database, JobName, State }
 import ./views { PageSize, RunView }
 
 pub fn add_routes(edit router: http.Router<Text>) {
-  router.read("GET /jobs", list)
+  // A page works out up to 200 baselines of 1,000 runs each, which can take over the usual 250 ms.
+  router.with(http.Options { cpu: 10s }, group => group.read("GET /jobs", list))
   router.read("GET /job", show)
   router.read("GET /runs", list_runs)
 
