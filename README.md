@@ -93,13 +93,15 @@ stop short of HTTP: reading a request, knowing its caller, and writing JSON or C
 - Recording a run changes no other run and no settings, except that a new job gets the defaults.
 - Any flag can be cleared, and nothing else can. Clearing changes only that run's clearance, and
   the first one stands.
-- A run is shown with its own report, status, baseline, threshold and distance from the median.
+- A run is shown with its own report, status, baseline, threshold, distance from the median and
+  clearance.
 - A spreadsheet is made in pieces. Each has only flagged or cleared runs from its starting place to
   the end of the period, and leaves none out unless it's full of earlier ones. That the pieces join
   up, so that each flag gets one row, in order and with the right cells, is only tested.
 - A batch of the feed has every saved flag and clearance from the client's position up to its
-  `next`. That `next` moves on, that events come once and in order, and that a waiting client is
-  woken are only tested.
+  `next`, and no event whose id is outside that range. The id of a saved event is never refused as
+  a position. That `next` moves on, that each event has the right contents, that events come once
+  and in order, and that a waiting client is woken are only tested.
 
 **Checked at run time:** on every call, that no run is in a baseline twice. At every change, that a
 job has one run for each start time, that only an engineer chooses a job's settings, and that a new

@@ -38,6 +38,17 @@ fn batch_after(state: State, seen: Str) -> Batch {
   // The client's position never moves past an event that it isn't sent.
   claim if succeeds { has_every_event(result.events, state, seen, result.next) }
 
+  // It isn't sent an event that it's had, or one that it will be sent next time.
+  claim if succeeds {
+    every event in result.events { seen < event.id <= result.next }
+  }
+
+  // The beginning and the ids of saved events are never refused.
+  claim if seen == beginning { succeeds }
+  claim every id: Text {
+    if state.runs.row(id) is some(run) and has_event(id, run, seen) { succeeds }
+  }
+
   // After a restore from a backup, the client may be showing flags that no longer exist.
   if seen != beginning and state.runs.count_by(it => it.events, seen) == 0 {
     fail error.new(410, "that event isn't known, so start again", code: "unknown_event")
@@ -52,6 +63,7 @@ fn batch_after(state: State, seen: Str) -> Batch {
 // that time is found twice, so its events are repeated.
 fn events_between(state: State, seen: Str, last: Str) -> List<Event> {
   claim has_every_event(result, state, seen, last)
+  claim every event in result { seen < event.id <= last }
 
   var events = List<Event>()
   runs = state.runs.all_by(it => it.events).after(seen).through(last).to_list()
@@ -73,6 +85,7 @@ fn events_between(state: State, seen: Str, last: Str) -> List<Event> {
 // Sorts the events, and drops repeats.
 fn in_order(take events: List<Event>) -> List<Event> {
   claim every event in old events { result.has(event) }
+  claim every event in result { (old events).has(event) }
 
   events.sort_by(event => event.id[..])
   events.dedup()
@@ -91,6 +104,11 @@ spec fn has_events_of(events: [Event], id: Str, run: Run, seen: Str, last: Str) 
   (not is_flag_due or events.any(event => event.run.id == id and event.run.status is :flagged))
     and (not is_clearance_due
       or events.any(event => event.run.id == id and event.run.status is :cleared))
+}
+
+spec fn has_event(id: Str, run: Run, event_id: Str) -> Bool {
+  (run.verdict is :flagged(_) and id == event_id)
+    or (run.clearance is some(clearance) and clearance.id == event_id)
 }
 
 fn latest_id(state: State) -> Text {

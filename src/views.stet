@@ -37,6 +37,11 @@ pub fn RunView.of(id: Str, run: Run) -> RunView {
   claim (result.status is :flagged) == (run.verdict is :flagged(_) and run.clearance is none)
   claim (result.status is :cleared) == (run.clearance is not none)
   claim (result.status is :normal) == (run.verdict is :normal(_))
+  claim result.cleared_by == run.clearance?.engineer_name and result.cleared_at == run.clearance?.at
+  claim if run.verdict is :unscored {
+    result.baseline is none and result.threshold is none and result.mads_from_median is none
+  }
+
   claim if run.verdict is :normal(used) | :flagged(used) {
     result.baseline == some(used.baseline)
       and result.threshold == some(used.threshold)
