@@ -18,13 +18,13 @@ FlagPage is Json { writes_null = true }
 
 fn list(_: SignedIn<Text>, request: Request, wanted: Wanted) -> FlagPage {
   database.read(request, state => {
-    runs = if wanted.include_cleared {
-      state.runs.all_by(it => it.flags)
+    Wanted { include_cleared, cursor, limit } = wanted
+    page = if include_cleared {
+      state.runs.all_by(it => it.flags).reversed().page(cursor, limit, RunView.of)
     } else {
-      state.runs.all_by(it => it.open_flags)
+      state.runs.all_by(it => it.open_flags).reversed().page(cursor, limit, RunView.of)
     }
 
-    page = runs.reversed().page(wanted.cursor, wanted.limit, (id, run) => RunView.of(id, run))
     FlagPage { flags: page.items, next: page.next }
   })
 }

@@ -42,9 +42,9 @@ pub data RunIndexes {
   // down during a long burst of flagged runs.
   trusted: store.Index<(Text, Moment)>,
 
-  // These two are by start time, across all jobs. The id lets a walk go on from within a tie.
+  // These two are by start time, across all jobs. The id lets a sheet go on from within a tie.
   flags: store.Index<(Moment, Text)>,
-  open_flags: store.Index<(Moment, Text)>,
+  open_flags: store.Index<Moment>,
 
   // The ids of flagged runs and of clearances, which sort in the order that they were saved.
   events: store.Index<Text>,
@@ -61,11 +61,7 @@ pub RunIndexes is store.Indexes<Text, Run> {
     }
 
     if run.clearance is some(clearance) { @events.add(clearance.id) }
-    if run.has_open_flag() {
-      @open_flags.add((started_at, id))
-    } else {
-      @trusted.add((job, started_at))
-    }
+    if run.has_open_flag() { @open_flags.add(started_at) } else { @trusted.add((job, started_at)) }
   }
 }
 
