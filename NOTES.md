@@ -12,13 +12,24 @@ Each has the answer that the program gives today.
   middle values, with a half rounded up. The MAD is rounded the same way. Rounding down would turn
   a MAD of half a millisecond into zero, and flag a duration that half of the window has.
 - **Which runs are "recent" when reports arrive out of order?** Those with the latest start times.
-  A late report is scored against the job's baseline as it is when the report arrives.
+  A late report is scored against the job's baseline as it is when the report arrives. A start may
+  be up to a day ahead, so a scheduler whose clock was fast can hold the window still for that long.
+  The alternative is to go by the order of the reports.
 - **Which runs count toward the minimum history?** All of the job's earlier reports, flagged or
   not. With a minimum of 10, the 11th run is the first that can be flagged.
+- **Should raising the minimum history let a burst into the baseline?** It can. If the new minimum
+  is above the job's count of runs, the next ones go unscored and enter the baseline however slow
+  they are. The alternative is to hold them out, though the spec only does that for flagged runs.
 - **What if a job becomes slower for good?** Every run is flagged until engineers have cleared
   enough of them to move the median. That follows from the spec, which has no way to reset a job.
 - **Is the dashboard's page part of this program?** No. The spec asks for an HTTP service, so this
   serves what a dashboard needs: the list of flags, a live feed and a route that clears one.
+- **How does an admin who leaves lose access?** Only by having their password changed, which takes
+  the current one. Starting with a new `ADMIN_NAME` adds an admin, who can't remove the first. The
+  alternative is to let admins remove each other, or to let the operator remove one at startup.
+- **Should old runs expire, or a key have a quota?** Neither is so. Runs are kept for good, in
+  memory, so one runaway scheduler can fill the server. Every report then gets 507 until it's given
+  more memory, while reads go on.
 
 ## Rules that must always hold
 
@@ -62,4 +73,3 @@ Each has the answer that the program gives today.
 - The log has the id of each key that's revoked, engineer who's removed and flag that's cleared, so
   that those can be repeated after a restore. It never has a key, a token or a password.
 - A removed engineer's name stays on the flags that they cleared.
-- Runs are kept for good.

@@ -13,7 +13,8 @@ engineer clears it. So a burst of slow runs can't make itself look normal.
     ADMIN_NAME=root ADMIN_PASSWORD='a long password' tmp/main
 
 That creates the first admin, listens on 127.0.0.1:8080 and keeps its data in data/. Set `HOST`,
-`PORT` and `DATA` to change those, and `HOSTS` to the names that it's reached by.
+`PORT` and `DATA` to change those, and `HOSTS` to the names that it's reached by. Every run is also
+kept in memory, at about 300 to 700 bytes each, and `STET_MEMORY=2G` sets the limit for that.
 
 In another shell, log in, make a key for a scheduler, and report three usual runs and a slow one:
 
@@ -96,8 +97,8 @@ stop short of HTTP: reading a request, knowing its caller, and writing JSON or C
 - A run is shown with its own report, status, baseline, threshold, distance from the median and
   clearance.
 - A spreadsheet is made in pieces. Each has only flagged or cleared runs from its starting place to
-  the end of the period, and leaves none out unless it's full of earlier ones. That the pieces join
-  up, so that each flag gets one row, in order and with the right cells, is only tested.
+  the end of the period, and leaves one out only if it's full and ends before that one. That the
+  pieces join up, so that each flag gets one row, in order and with the right cells, is only tested.
 - A batch of the feed has every saved flag and clearance from the client's position up to its
   `next`, and no event whose id is outside that range. The id of a saved event is never refused as
   a position. That `next` moves on, that each event has the right contents, that events come once
