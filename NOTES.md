@@ -67,6 +67,9 @@ None.
   before changes nothing: it doesn't make that admin later, or bring a removed one back.
 - Admins who were saved before admins could be removed can't remove each other. Any admin added
   since can remove them all.
+- A login's reply has a `role`, which is 0 for an engineer, 1 for the first admin, and higher for
+  each later one.
+- An `ADMIN_NAME` that an engineer has doesn't make them an admin, and counts as used from then on.
 - A removed admin is treated as a removed engineer is, and the engineers that they added stay.
 - A key works until it's revoked, even if its maker is removed or their password changes. At most
   10,000 exist at once.

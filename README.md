@@ -36,6 +36,21 @@ In another shell, log in, make a key for a scheduler, and report three usual run
     engineer -X POST $url/flags/$id/clear
     engineer "$url/flags.csv?from=2027-01-04&to=2027-01-10"
 
+## Replacing an admin
+
+An admin can only be removed by one who was added later. So when one leaves, or their password is
+stolen:
+
+1. Restart with a new `ADMIN_NAME` and `ADMIN_PASSWORD`. Choose a name that no engineer has, and that
+   was never an `ADMIN_NAME`, or nobody is added and the log has a warning.
+2. Log in as the new admin, and find the old one's `id` in `GET /engineers`.
+3. Send `DELETE /engineers/:id`. That ends their sessions, and they can't log in again.
+4. Look over `GET /keys`, where each key's `creator` is its maker's id. Their keys still work, so that
+   nightly reports don't stop. For any that they may have kept, give its scheduler a new key, and
+   revoke the old one with `DELETE /keys/:id`.
+5. Look over `GET /engineers`. The engineers that they added are still there, so remove any that you
+   don't know. An admin chooses each engineer's first password, so have the rest change theirs.
+
 ## Routes
 
 Bodies are JSON. Send a session's token or a scheduler's key as `Authorization: Bearer …`.
@@ -51,7 +66,7 @@ Bodies are JSON. Send a session's token or a scheduler's key as `Authorization: 
 | Engineer | `PUT /job?name=…` | Sets `{threshold, window, min_history}`, which start as 5, 30 and 10 |
 | Engineer | `GET /runs?job=…` | Lists a job's runs, latest start first |
 | Engineer | `POST /password`, `POST /logout` | Changes `{password, new_password}`, or ends the session |
-| Admin | `POST /engineers`, `GET /engineers`, `DELETE /engineers/:id` | Adds `{name, password}`, lists or removes engineers |
+| Admin | `POST /engineers`, `GET /engineers`, `DELETE /engineers/:id` | Adds `{name, password}` or lists engineers, or removes one or an earlier admin |
 | Admin | `POST /keys`, `GET /keys`, `DELETE /keys/:id` | Makes `{label, password}`, lists or revokes schedulers' keys |
 | Anyone | `POST /login`, `GET /healthz` | Returns a token for `{name, password}`, or checks the server |
 
@@ -96,6 +111,8 @@ stop short of HTTP: reading a request, knowing its caller, and writing JSON or C
   the first one stands.
 - A run is shown with its own report, status, baseline, threshold, distance from the median and
   clearance.
+- The role that's worked out for a new admin is higher than that of every account it's given.
+  Giving it all the accounts, and refusing a removal by anyone who isn't higher, are only tested.
 - A spreadsheet is made in pieces. Each has only flagged or cleared runs from its starting place to
   the end of the period, and leaves one out only if it's full and ends before that one. That the
   pieces join up, so that each flag gets one row, in order and with the right cells, is only tested.
@@ -111,6 +128,8 @@ position.
 
 **Only tested:**
 - Who may call each route, and that only an admin can tell that a key was made.
+- That an admin can remove just the earlier admins, and that a removed one can do nothing more, even
+  in a request that's under way or after a restart.
 - That no route logs a key, a token or a password.
 - That each route passes on what it was sent, and that the lists and their pages are right. All of
   the replies about jobs and runs, the feed and the spreadsheet are compared with a plain model on

@@ -6,7 +6,24 @@ import server/members
 import server/verbs { Verbs }
 import ./state { database }
 
+// The first admin's role. Each later admin has a higher one, and may only remove those below them.
 pub const admin_role = 1
+
+// Adds the admin that the settings name, unless that name has been used before. Call it before
+// serving, so that the accounts can't change between its two steps.
+pub fn add_admin() {
+  role = role_above(database.members().list().items)
+  members.add_admin_from_env("ADMIN_NAME", "ADMIN_PASSWORD", database, role: role)
+}
+
+fn role_above(accounts: [members.Member]) -> Int {
+  claim result >= admin_role
+  claim every member in accounts { member.role < result }
+
+  var role = admin_role
+  for member in accounts { role = max(role, member.role + 1) }
+  role
+}
 
 pub fn add_routes(edit router: http.Router<Text>) {
   router.write("POST /logout", log_out)
@@ -65,6 +82,7 @@ fn add(admin: Staff<Text>, request: Request, new: NewEngineer) -> Response {
   })
 }
 
+// This gets 403 unless the caller's role is higher than that of the account.
 fn remove(admin: Staff<Text>, request: Request, id: Str) -> Response {
   database.write(request, admin, (_, tx) => {
     members.remove_account(edit tx, id, members.as_staff(admin), database)

@@ -1,5 +1,10 @@
+import csv
 import tasks
-import server/scenarios { anonymous, as_user }
+import server/saved_state
+import server/scenarios {
+  TestClient, anonymous, as_user, checkpoint, move_clock, power_loss, run_command, start, wait,
+}
+import ./main
 import ./scenes {
   clear_flag, configure, credentials, logged_in, new_engineer, new_scheduler, report, warm_up,
   with_server,
@@ -64,5 +69,180 @@ test "an engineer who's removed as they write either gets it saved or is refused
     is_configured = root.get("/job?name=backup").int_at("settings.window") == 7
     expect statuses
       == [204, if is_cleared { 200 } else { 401 }, if is_configured { 200 } else { 401 }]
+  })
+}
+
+// Restarts the server with this ADMIN_NAME.
+fn start_as(name: Str) {
+  start(["ADMIN_NAME={name}", "ADMIN_PASSWORD={name} password"])
+}
+
+fn new_admin(name: Str) -> TestClient {
+  start_as(name)
+  logged_in(name)
+}
+
+fn account_of(name: Str) -> Text {
+  "/engineers/{anonymous().post("/login", credentials(name)).text_at("id")}"
+}
+
+fn names_listed(admin: TestClient) -> List<Text> {
+  json.decode<Engineers>(admin.get("/engineers").body).engineers.map(engineer => engineer.name)
+}
+
+test "a later admin removes an earlier one for good, and what that one did stays" {
+  with_server(() => {
+    (root, ann, cron) = (logged_in("root"), new_engineer("ann"), new_scheduler())
+    warm_up(cron, "backup")
+    expect clear_flag(root, report(cron, "backup", 4, 9_000)).status() == 200
+
+    bob = new_admin("bob")
+    (roots_account, bobs_account) = (account_of("root"), account_of("bob"))
+    expect root.delete(bobs_account).status() == 403
+    expect bob.delete(bobs_account).status() == 403
+    expect ann.delete(roots_account).status() == 403
+
+    start_as("root")
+    expect root.delete(bobs_account).status() == 403
+    expect names_listed(bob) == ["root", "ann", "bob"]
+    since = checkpoint()
+    expect bob.delete(roots_account).status() == 204
+    expect since.places_reached(roots_account.trim_prefix("/engineers/")) == [:log]
+    expect root.get("/flags").status() == 401
+    expect anonymous().post("/login", credentials("root")).status() == 401
+
+    power_loss()
+    start_as("root")
+    expect root.get("/flags").status() == 401
+    expect anonymous().post("/login", credentials("root")).status() == 401
+    expect names_listed(bob) == ["ann", "bob"]
+
+    expect report(cron, "backup", 5, 1_000).status() == 201
+    sheet = csv.rows(ann.get("/flags.csv?from=2027-01-04&to=2027-01-04").body, ',')
+    expect sheet.map(row => row[9]) == ["cleared_by", "root"]
+
+    cy = new_admin("cy")
+    expect bob.delete(account_of("cy")).status() == 403
+    expect cy.delete(bobs_account).status() == 204
+    expect cy.delete(account_of("cy")).status() == 403
+  })
+}
+
+test "an admin may remove just those who were added before them, whatever the clock says" {
+  with_server(() => {
+    names: List<Text> = ["root", "zoe", "bob"]
+    for name in names {
+      move_clock(-48h)
+      start_as(name)
+    }
+
+    start_as(each("root", "Zoe"))
+    (caller, target) = (each(0..3), each(0..3))
+    status = logged_in(names[caller]).delete(account_of(names[target])).status()
+    expect status == if target < caller { 204 } else { 403 }
+    expect names_listed(logged_in("bob")).sorted()
+      == names.filter(name => status == 403 or name != names[target]).sorted()
+  })
+}
+
+test "a new admin is the latest, though there are now fewer than when the last was added" {
+  with_server(() => {
+    start_as("bob")
+    cy = new_admin("cy")
+    for name in ["root", "bob"] { expect cy.delete(account_of(name)).status() == 204 }
+    di = new_admin("di")
+    expect cy.delete(account_of("di")).status() == 403
+    expect di.delete(account_of("cy")).status() == 204
+  })
+}
+
+test "starting with an engineer's name doesn't make them an admin, even if an admin once had it" {
+  with_server(() => {
+    _ = new_engineer("ann")
+    bob = new_admin("bob")
+    expect bob.delete(account_of("root")).status() == 204
+    expect bob.post("/engineers", credentials("root")).status() == 201
+    for name in ["ann", "root"] {
+      start_as(name)
+      expect logged_in(name).get("/engineers").status() == 403
+    }
+  })
+}
+
+test "admins who act as they're removed either get it saved or are refused" {
+  set_time_limit(2m)
+  with_server(() => {
+    (root, bob, cy) = (logged_in("root"), new_admin("bob"), new_admin("cy"))
+    accounts = ["root", "bob", "cy"].map(name => account_of(name))
+    replies = simulate(only: [], () => tasks.map_index(6, i => match i {
+      0 => cy.delete(accounts[1])
+      1 => bob.delete(accounts[0])
+      2 => bob.delete(accounts[2])
+      3 => bob.post("/keys", `{"label":"mine","password":"bob password"}`)
+      4 => bob.post("/engineers", credentials("eve"))
+      else => root.post("/engineers", credentials("mal"))
+    }))
+
+    (statuses, names) = (replies.map(reply => reply.status()), names_listed(cy))
+    expect statuses[0] == 204 and not names.has("bob")
+    expect statuses[1] == if names.has("root") { 401 } else { 204 }
+    expect statuses[2] is 401 | 403 and names.has("cy")
+    expect statuses[4] == if names.has("eve") { 201 } else { 401 }
+    expect statuses[5] == if names.has("mal") { 201 } else { 401 }
+
+    // A new key's password is checked after the session, and the account may have gone by then.
+    expect cy.get("/keys").int_at("keys.size") == if statuses[3] == 201 { 1 } else { 0 }
+    expect statuses[3] is 201 | 401 or replies[3].text_at("error") == "bad_password"
+  })
+}
+
+test "a removed admin gets nothing from any route, or from a poll that was waiting" {
+  with_server(() => {
+    (root, cron, bob) = (logged_in("root"), new_scheduler(), new_admin("bob"))
+    warm_up(cron, "backup")
+    (polled, _) = tasks.all(
+      () => root.get("/events?after=0"),
+      () => {
+        wait(2s)
+        expect bob.delete(account_of("root")).status() == 204
+        expect report(cron, "backup", 4, 9_000).text_at("status") == "flagged"
+      },
+    )
+
+    expect polled.status() == 401
+    for (method, pattern) in scenarios.served_routes() {
+      if pattern == "/healthz" { continue }
+      expect root.call(method, pattern.replace(":id", "1"), credentials("root")).status() == 401
+    }
+  })
+}
+
+// Before admins could be removed, the program saved every one of them with role 1.
+fn add_admin_as_before() {
+  with saved_state.Store = database.open() {
+    members.add_admin_from_env("ADMIN_NAME", "ADMIN_PASSWORD", database, role: 1)
+  }
+}
+
+fn either_build() -> u8 {
+  if Env.get("BUILD") != "old" { return main.main() }
+  add_admin_as_before() catch _ { return 1 }
+  0
+}
+
+test "a new admin can remove all of those that an earlier release saved" {
+  scenarios.run(either_build, autostart: false, () => {
+    for name in ["root", "bob"] {
+      expect run_command("BUILD=old ADMIN_NAME={name} ADMIN_PASSWORD='{name} password'").exit_code
+        == 0
+    }
+
+    cy = new_admin("cy")
+    for name in ["root", "bob"] {
+      expect logged_in(name).delete(account_of("cy")).status() == 403
+      expect cy.delete(account_of(name)).status() == 204
+    }
+
+    expect names_listed(cy) == ["cy"]
   })
 }
