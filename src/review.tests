@@ -1,6 +1,8 @@
 import tasks
 import server/scenarios { Reply, TestClient, anonymous }
-import ./scenes { clear_flag, logged_in, new_scheduler, report, report_at, warm_up, with_server }
+import ./scenes {
+  clear_flag, configure, logged_in, new_scheduler, report, report_at, warm_up, with_server,
+}
 
 with scenarios
 
@@ -78,6 +80,32 @@ test "a sheet has each flag once, though its pieces end in ties and flags arrive
     )
 
     expect during.filter(id => id != added) == ids and during.count(id => id == added) <= 1
+  })
+}
+
+// Returns the id of the new job's one flagged run.
+fn add_flagged_job(cron: TestClient, engineer: TestClient, job: Str, started_at: Str) -> Text {
+  expect configure(engineer, job, min_history: 1).status() == 200
+  expect report_at(cron, job, "2026-06-01T02:00:00Z", 1_000).text_at("status") == "unscored"
+  run = report_at(cron, job, started_at, 9_000)
+  expect run.text_at("status") == "flagged"
+  run.text_at("id")
+}
+
+test "a day's sheet has just that day's flags, when they fill its pieces or spill over" {
+  set_time_limit(5m)
+  with_server(() => {
+    (cron, root) = (new_scheduler(), logged_in("root"))
+    _ = add_flagged_job(cron, root, "before", "2026-06-02T23:59:59.999999Z")
+    _ = add_flagged_job(cron, root, "after", "2026-06-04T00:00:00Z")
+    var ids = List<Text>()
+    for jobs in [500, 501, 1_000] {
+      for i in ids.size..jobs {
+        ids.push("'" + add_flagged_job(cron, root, "job {i}", "2026-06-03T02:00:00Z"))
+      }
+
+      expect ids_in(root.get("/flags.csv?from=2026-06-03&to=2026-06-03")) == ids
+    }
   })
 }
 
