@@ -113,18 +113,21 @@ stop short of HTTP: reading a request, knowing its caller, and writing JSON or C
   clearance.
 - The role that's worked out for a new admin is higher than that of every account it's given.
   Giving it all the accounts, and refusing a removal by anyone who isn't higher, are only tested.
-- A spreadsheet is made in pieces. Each has only flagged or cleared runs from its starting place to
-  the end of the period, and leaves one out only if it's full and ends before that one. That the
-  pieces join up, so that each flag gets one row, in order and with the right cells, is only tested.
+- A spreadsheet, across all of its pieces, has rows only for flagged or cleared runs that started on
+  its days. One that's finished has a row for every such flag that was there each time it read the
+  store, which is all that were saved before it began. That holds whatever is saved meanwhile. Each
+  piece's rows come after those of the piece before, so no flag is in two, and each piece's text is
+  sent. That a download finishes, that its cells are right and that a run's id is never empty are
+  only tested.
 - A batch of the feed has every saved flag and clearance from the client's position up to its
   `next`, and no event whose id is outside that range. The id of a saved event is never refused as
   a position. That `next` moves on, that each event has the right contents, that events come once
   and in order, and that a waiting client is woken are only tested.
 
-**Checked at run time:** on every call, that no run is in a baseline twice. At every change, that a
-job has one run for each start time, that only an engineer chooses a job's settings, and that a new
-flag or clearance sorts after all the earlier ones, so that it can't land behind a dashboard's
-position.
+**Checked at run time:** on every call, that no run is in a baseline twice, and that the flags within
+one piece of a spreadsheet come once each and in order. At every change, that a job has one run for
+each start time, that only an engineer chooses a job's settings, and that a new flag or clearance
+sorts after all the earlier ones, so that it can't land behind a dashboard's position.
 
 **Only tested:**
 - Who may call each route, and that only an admin can tell that a key was made.

@@ -3,6 +3,7 @@ import csv
 import error
 import time
 import server/http { SignedIn }
+import server/saved_state { Database }
 import server/sheets
 import server/slots
 import server/verbs { Verbs }
@@ -108,6 +109,32 @@ fn download(caller: SignedIn<Text>, edit out: http.Stream, period: Period) {
 // A flag keeps its place for good, so one that was saved before the download began gets one row,
 // whatever is saved between the pieces.
 fn write_sheet(period: Period, edit to: http.BodyWriter) {
+  // Each row is a saved flag of the period.
+  claim before add_row(_, row) {
+    period.covers(row.started_at)
+      and any Database<State>.state(_) returned state { has_flag(state, place_of(row)) }
+  }
+
+  // The rows are in order, and none comes twice.
+  claim before add_row(_, row) { follows_every_row(place_of(row)) }
+
+  // No flag of the period is left out, unless it was saved during the download. The store never
+  // makes an empty id.
+  claim if succeeds {
+    every place: Place {
+      if period.covers(place.0) and place.1 != "" and was_there_throughout(place) { has_row(place) }
+    }
+  }
+
+  // No rows are left in the writer, and all the text that's taken from it is sent.
+  claim if succeeds {
+    after add_row(_, _) returned _ { csv.Writer.take_text called }
+  }
+
+  claim if succeeds {
+    after csv.Writer.take_text(_) returned text { http.BodyWriter.add(b: text.bytes) returned _ }
+  }
+
   var sheet = csv.Writer.for_people(',', Column.all.map(column => column.format))
   sheet.write_row(Column.all.map(column => "{column.name}"))
   to.add(byte_order_mark)
@@ -115,6 +142,11 @@ fn write_sheet(period: Period, edit to: http.BodyWriter) {
   (start, end) = period.bounds()
   var last: Place = (start, "")
   loop {
+    invariant start <= last.0 and has_no_row_after(last)
+    invariant every place: Place {
+      if (start, "") < place <= last and was_there_throughout(place) { has_row(place) }
+    }
+
     // The state isn't held while a slow client reads.
     next = add_piece(edit sheet, database.state(), last, end)
     to.add(sheet.take_text())
@@ -125,11 +157,70 @@ fn write_sheet(period: Period, edit to: http.BodyWriter) {
 
 // Adds the rows that follow `last`. Returns the place of the final one, if there may be more.
 fn add_piece(edit sheet: csv.Writer, state: State, last: Place, end: Moment) -> Place? {
-  runs = next_flags(state, last, end).map(id => {
-    RunView.of(id, state.runs.get(id) else panic("next_flags only gives saved runs"))
-  })
+  claim before add_row(_, row) {
+    has_flag(state, place_of(row)) and last < place_of(row) and row.started_at < end
+  }
 
-  for run in runs { sheet.write_row(Column.all.map(column => cell(run, column))) }
-  final = try runs.get(rows_at_once - 1)
-  (final.started_at, final.id)
+  claim before add_row(_, row) { follows_every_row(place_of(row)) }
+  claim if result is some(final) { last < final and has_no_row_after(final) }
+  claim every place: Place {
+    if has_flag(state, place) and last < place and place.0 < end {
+      has_row(place) or (result is some(final) and final < place)
+    }
+  }
+
+  ids = next_flags(state, last, end)
+  var final = copy last
+  for at, id in ids {
+    invariant last <= final and has_no_row_after(final)
+    invariant if at > 0 {
+      last < final and final.1 == ids[at - 1] and has_flag(state, final)
+    }
+
+    invariant every i in 0..at {
+      state.runs.row(ids[i]) is some(run) and has_row((run.report.started_at, ids[i]))
+    }
+
+    row = RunView.of(id, state.runs.get(id) else panic("next_flags only gives saved runs"))
+    place: Place = (row.started_at, row.id)
+
+    // The store's claims don't say that a walk by an index gives each row only once.
+    if place <= final {
+      panic("a flag is in the index once, in the order of its place")
+    }
+
+    add_row(edit sheet, row)
+    final = place
+  }
+
+  if ids.size == rows_at_once { final } else { none }
+}
+
+fn add_row(edit sheet: csv.Writer, run: RunView) {
+  sheet.write_row(Column.all.map(column => cell(run, column)))
+}
+
+spec fn place_of(row: RunView) -> Place { (row.started_at, row.id) }
+
+spec fn has_flag(state: State, place: Place) -> Bool {
+  state.runs.row(place.1) is some(run)
+    and run.verdict is :flagged(_)
+    and run.report.started_at == place.0
+}
+
+// The rest are about the calls that have been made so far.
+spec fn was_there_throughout(place: Place) -> Bool {
+  every Database<State>.state(_) returned state { has_flag(state, place) }
+}
+
+spec fn has_row(place: Place) -> Bool {
+  any add_row(_, row) returned _ { place_of(row) == place }
+}
+
+spec fn follows_every_row(place: Place) -> Bool {
+  every add_row(_, row) returned _ { place_of(row) < place }
+}
+
+spec fn has_no_row_after(place: Place) -> Bool {
+  every add_row(_, row) returned _ { place_of(row) <= place }
 }
