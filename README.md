@@ -36,6 +36,13 @@ In another shell, log in, make a key for a scheduler, and report three usual run
     engineer -X POST $url/flags/$id/clear
     engineer "$url/flags.csv?from=2027-01-04&to=2027-01-10"
 
+## Two limits
+
+- Raising a job's minimum history above its count of runs lets the next runs into the baseline
+  unscored, however slow they are.
+- Runs never expire, so a full server answers reports with 507 until it's given more memory. Restart
+  it with a higher `STET_MEMORY`.
+
 ## Replacing an admin
 
 An admin can only be removed by one who was added later. So when one leaves, or their password is
