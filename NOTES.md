@@ -71,6 +71,8 @@ None.
   each later one.
 - An `ADMIN_NAME` that an engineer has doesn't make them an admin, and counts as used from then on.
 - A removed admin is treated as a removed engineer is, and the engineers that they added stay.
+- A request that's under way as its caller is removed is either saved first or refused with 401.
+  `POST /keys` may then get 403 instead.
 - A key works until it's revoked, even if its maker is removed or their password changes. At most
   10,000 exist at once.
 - The log has the id of each key that's revoked, engineer who's removed and flag that's cleared, so

@@ -190,9 +190,10 @@ test "admins who act as they're removed either get it saved or are refused" {
     expect statuses[4] == if names.has("eve") { 201 } else { 401 }
     expect statuses[5] == if names.has("mal") { 201 } else { 401 }
 
-    // A new key's password is checked after the session, and the account may have gone by then.
+    // The account may also go just before a new key's password is checked, or just after.
     expect cy.get("/keys").int_at("keys.size") == if statuses[3] == 201 { 1 } else { 0 }
-    expect statuses[3] is 201 | 401 or replies[3].text_at("error") == "bad_password"
+    expect statuses[3] is 201 | 401
+      or (statuses[3] == 403 and replies[3].text_at("error") is "bad_password" | "not_a_member")
   })
 }
 
