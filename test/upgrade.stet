@@ -1,0 +1,36 @@
+// Starts on old_data/, which was saved by the last build whose flags could only be cleared.
+//
+// Its job backup has a threshold of 5, a window of 5 and a minimum history of 3. June 1 to 3 took
+// 59, 60 and 61 s. June 4 to 7 took 84, 300, 86 and 85 s and were flagged, and root cleared June 7.
+import io
+import json { Json }
+import ./served
+
+const old_files = embed "old_data/"
+
+// What that build told a new dashboard, after the clearance.
+const position: Str = "06647cf9618c903814d2c835cf5c5e06"
+
+data Run is Json { id: Text, status: Text, cleared_by: Text? }
+data Runs is Json { runs: List<Run> }
+data Event is Json { id: Text, run: Run }
+data Batch is Json { events: List<Event>, next: Text }
+
+fn main() {
+  io.make_folders("data")
+  for (name, bytes) in old_files { io.save("data/{name}", bytes) }
+  server = served.start()
+  (engineer, _) = served.sign_in()
+
+  runs = engineer.get_json<Runs>("/runs?job=backup").runs.reversed()
+  if runs.map(run => run.status).join(" ")
+      != "unscored unscored unscored flagged flagged flagged cleared" {
+    panic("the runs aren't as they were saved")
+  }
+
+  if runs[6].cleared_by != "root" { panic("the clearance isn't as it was saved") }
+
+  feed = engineer.get_json<Batch>("/events?after=0")
+  if feed.events.size != 5 or feed.next != position { panic("the feed isn't as it was saved") }
+  served.stop(server)
+}
