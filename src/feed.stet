@@ -71,11 +71,11 @@ fn events_between(state: State, seen: Str, last: Str) -> List<Event> {
     invariant every i in 0..at { has_events_of(events, runs[i].0, runs[i].1, seen, last) }
 
     if seen < id <= last {
-      events.push(Event { id, run: RunView.of(id, Run { ..run, clearance: none }) })
+      events.push(Event { id, run: RunView.of(id, Run { ..run, settlement: none }) })
     }
 
-    if run.clearance is some(clearance) and seen < clearance.id <= last {
-      events.push(Event { id: clearance.id, run: RunView.of(id, run) })
+    if run.settlement is some(settlement) and seen < settlement.id <= last {
+      events.push(Event { id: settlement.id, run: RunView.of(id, run) })
     }
   }
 
@@ -100,19 +100,19 @@ spec fn has_every_event(events: [Event], state: State, seen: Str, last: Str) -> 
 
 spec fn has_events_of(events: [Event], id: Str, run: Run, seen: Str, last: Str) -> Bool {
   is_flag_due = run.verdict is :flagged(_) and seen < id <= last
-  is_clearance_due = run.clearance is some(clearance) and seen < clearance.id <= last
+  is_settlement_due = run.settlement is some(settlement) and seen < settlement.id <= last
   (not is_flag_due or events.any(event => event.run.id == id and event.run.status is :flagged))
-    and (not is_clearance_due
+    and (not is_settlement_due
       or events.any(event => event.run.id == id and event.run.status is :cleared))
 }
 
 spec fn has_event(id: Str, run: Run, event_id: Str) -> Bool {
   (run.verdict is :flagged(_) and id == event_id)
-    or (run.clearance is some(clearance) and clearance.id == event_id)
+    or (run.settlement is some(settlement) and settlement.id == event_id)
 }
 
 fn latest_id(state: State) -> Text {
   latest = state.runs.all_by(it => it.events).reversed().limit(1).to_list()
   [(id, run)] = latest else return beginning
-  run.clearance?.id else id
+  run.settlement?.id else id
 }

@@ -3,7 +3,7 @@ import json { Json }
 import server/http { Request, Response, SignedIn }
 import server/verbs { Verbs }
 import ./history
-import ./state { Clearance, database }
+import ./state { Settlement, database }
 import ./views { PageSize, RunView }
 
 pub fn add_routes(edit router: http.Router<Text>) {
@@ -32,15 +32,15 @@ fn list(_: SignedIn<Text>, request: Request, wanted: Wanted) -> FlagPage {
 fn clear(caller: SignedIn<Text>, request: Request, id: Str) -> Response {
   database.write(request, caller, (state, tx) => {
     engineer = tx.members.get(tx.user_id) else panic("only a member can sign in to this route")
-    clearance = Clearance {
+    settlement = Settlement {
       id: tx.new_id(),
       engineer_id: tx.user_id,
       engineer_name: engineer.name,
       at: tx.now,
     }
 
-    run = history.clear(edit state, id, clearance)
-    if run.clearance == clearance { tx.log_after_commit("flag {id} cleared by {tx.user_id}") }
+    run = history.clear(edit state, id, settlement)
+    if run.settlement == settlement { tx.log_after_commit("flag {id} cleared by {tx.user_id}") }
     http.json_of(200, RunView.of(id, run))
   })
 }

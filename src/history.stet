@@ -2,12 +2,12 @@
 // cleared.
 import error
 import ./scoring { Millis, Policy }
-import ./state { Clearance, Report, Run, State }
+import ./state { Settlement, Report, Run, State }
 
 // The settings of a job that reports a run before anyone has configured it.
 pub const default_policy = Policy { threshold: 5, window: 30, min_history: 10 }
 
-spec fn is_suspect(run: Run) -> Bool { run.verdict is :flagged(_) and run.clearance is none }
+spec fn is_suspect(run: Run) -> Bool { run.verdict is :flagged(_) and run.settlement is none }
 
 // The runs that the job's next one will be scored against, latest start first.
 pub fn baseline_runs(state: State, job: Str, policy: Policy) -> List<Run> {
@@ -79,7 +79,7 @@ spec fn is_same_run(run: Run, report: Report) -> Bool {
 
 // Scores a run that hasn't been reported before, and saves it under `id`.
 pub fn record(edit state: State, id: Str, report: Report) -> Run {
-  claim result.report == report and result.clearance is none
+  claim result.report == report and result.settlement is none
   claim (old state).runs.row(id) is none and state.runs.row(id) == some(result)
   claim result.verdict == verdict_due(old state, report)
   claim if runs_of(old state, report.job).size() < policy_of(old state, report.job).min_history {
@@ -111,14 +111,14 @@ pub spec fn verdict_due(state: State, report: Report) -> scoring.Verdict {
 
 // Marks a flag as a false alarm, so that its run counts in later baselines. If it's already been
 // cleared, the first clearance stands.
-pub fn clear(edit state: State, id: Str, clearance: Clearance) -> Run {
+pub fn clear(edit state: State, id: Str, settlement: Settlement) -> Run {
   // Every flag can be cleared, and nothing else can.
   claim succeeds == ((old state).runs.row(id)?.verdict is some(:flagged(_)))
   claim if succeeds and (old state).runs.row(id) is some(was) {
     state.runs.row(id) == some(result)
       and result.report == was.report
       and result.verdict == was.verdict
-      and result.clearance == some(was.clearance else clearance)
+      and result.settlement == some(was.settlement else settlement)
   }
 
   // No other run changes, and nor do any settings.
@@ -131,7 +131,7 @@ pub fn clear(edit state: State, id: Str, clearance: Clearance) -> Run {
   }
 
   if run.has_open_flag() {
-    run.clearance = clearance
+    run.settlement = settlement
     state.runs.put(id, run)
   }
 

@@ -80,14 +80,14 @@ test "the flags agree with a plain model" (steps: List<Step>) {
         if open.is_empty() { continue }
         id = open[Int(pick) % open.size].id
         _ = plain.clear(id, "ann", Moment.epoch())
-        clearance = Clearance {
+        settlement = Settlement {
           id: "clear {id}",
           engineer_id: "1",
           engineer_name: "ann",
           at: Moment.epoch(),
         }
 
-        _ = clear(edit state, id, clearance)
+        _ = clear(edit state, id, settlement)
       }
       :configure(job, half_mads, window_size, min_history) => {
         threshold = scoring.Mads.units(50 * half_mads)

@@ -22,15 +22,17 @@ pub fn Report.has_date(self) -> Bool {
 }
 
 // Who called a flag a false alarm. Their name is kept for after their account has gone.
-pub data Clearance { id: Text, engineer_id: Text, engineer_name: Text, at: Moment }
+pub data Settlement { id: Text, engineer_id: Text, engineer_name: Text, at: Moment }
 
-pub data Run { report: Report, verdict: Verdict, clearance: Clearance? = none }
-  where clearance is none or verdict is :flagged(_)
+pub data Run { report: Report, verdict: Verdict, settlement: Settlement? = none }
+  where settlement is none or verdict is :flagged(_)
+
+pub Run is store.Row { settlement as "clearance" }
 
 // This stays true once the flag has been cleared.
 pub fn Run.was_flagged(self) -> Bool { @verdict is :flagged(_) }
 
-pub fn Run.has_open_flag(self) -> Bool { @was_flagged() and @clearance is none }
+pub fn Run.has_open_flag(self) -> Bool { @was_flagged() and @settlement is none }
 
 pub data RunIndexes {
   by_job: store.Index<(Text, Moment)>,
@@ -60,7 +62,7 @@ pub RunIndexes is store.Indexes<Text, Run> {
       @events.add(id)
     }
 
-    if run.clearance is some(clearance) { @events.add(clearance.id) }
+    if run.settlement is some(settlement) { @events.add(settlement.id) }
     if run.has_open_flag() { @open_flags.add(started_at) } else { @trusted.add((job, started_at)) }
   }
 }
@@ -107,21 +109,23 @@ pub State is saved_state.Stored {
     kept_dates = tx.keeps_rule("a new run starts on a day that can be exported", has_dates)
     proved require kept_dates
 
-    cleared_by_caller = runs.all_changes(before.runs, (_, old_run, new_run) => {
-      if new_run?.clearance == old_run?.clearance { return true }
-      old_run is some(was) and was.has_open_flag() and new_run?.clearance?.engineer_id == tx.user_id
+    settled_by_caller = runs.all_changes(before.runs, (_, old_run, new_run) => {
+      if new_run?.settlement == old_run?.settlement { return true }
+      old_run is some(was)
+        and was.has_open_flag()
+        and new_run?.settlement?.engineer_id == tx.user_id
     })
 
-    kept_clearances =
-      tx.keeps_rule("a flag is cleared once, in the caller's name", cleared_by_caller)
-    proved require kept_clearances
+    kept_settlements =
+      tx.keeps_rule("a flag is cleared once, in the caller's name", settled_by_caller)
+    proved require kept_settlements
 
     // A dashboard only asks for the events after its last one, so it would never see any other.
     events_in_order = runs.all_changes(before.runs, (id, old_run, new_run) => {
       run = new_run else return true
       was = old_run else return not run.was_flagged() or is_next_event(before, after, id)
-      clearance = run.clearance else return true
-      was.clearance is not none or is_next_event(before, after, clearance.id)
+      settlement = run.settlement else return true
+      was.settlement is not none or is_next_event(before, after, settlement.id)
     })
 
     tx.guard_rule("a new event sorts after all the earlier ones", events_in_order)
@@ -129,7 +133,7 @@ pub State is saved_state.Stored {
     // A scheduler's key has no account.
     is_engineer = tx.members.get(tx.user_id) is not none
     only_engineers =
-      is_engineer or runs.all_changes(before.runs, (_, _, new_run) => new_run?.clearance is none)
+      is_engineer or runs.all_changes(before.runs, (_, _, new_run) => new_run?.settlement is none)
     kept_only_engineers = tx.keeps_rule("only an engineer clears a flag", only_engineers)
     proved require kept_only_engineers
 

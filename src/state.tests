@@ -17,7 +17,7 @@ fn broken_by(make_edit: fn(edit State)) -> Text {
   before.runs.insert("slow", new_run("backup", :flagged(used)))
   before.runs.insert("cleared", Run {
     ..new_run("vacuum", :flagged(used)),
-    clearance: clearance_by("bo", id: "earlier"),
+    settlement: settlement_by("bo", id: "earlier"),
   })
 
   var after = copy before, tx = saved_state.fake_tx("ann", Moment.epoch())
@@ -53,21 +53,21 @@ test "a new run starts on a day that can be exported" {
   }
 }
 
-fn clearance_by(engineer_id: Str, id: Str = "then") -> Clearance {
-  Clearance { id, engineer_id, engineer_name: "Ann", at: Moment.epoch() }
+fn settlement_by(engineer_id: Str, id: Str = "then") -> Settlement {
+  Settlement { id, engineer_id, engineer_name: "Ann", at: Moment.epoch() }
 }
 
-fn set_clearance(edit state: State, id: Str, clearance: Clearance?) {
-  expect state.runs.update(id, run => run.clearance = clearance)
+fn set_settlement(edit state: State, id: Str, settlement: Settlement?) {
+  expect state.runs.update(id, run => run.settlement = settlement)
 }
 
 test "a flag is cleared once, in the caller's name" {
   rule = "a flag is cleared once, in the caller's name"
-  expect broken_by(state => set_clearance(edit state, "slow", clearance_by("bo"))) == rule
-  expect broken_by(state => set_clearance(edit state, "cleared", clearance_by("ann"))) == rule
-  expect broken_by(state => set_clearance(edit state, "cleared", none)) == rule
+  expect broken_by(state => set_settlement(edit state, "slow", settlement_by("bo"))) == rule
+  expect broken_by(state => set_settlement(edit state, "cleared", settlement_by("ann"))) == rule
+  expect broken_by(state => set_settlement(edit state, "cleared", none)) == rule
 
-  born_cleared = Run { ..new_run("etl", :flagged(used)), clearance: clearance_by("ann") }
+  born_cleared = Run { ..new_run("etl", :flagged(used)), settlement: settlement_by("ann") }
   expect broken_by(state => state.runs.insert("new", born_cleared)) == rule
 }
 
@@ -77,20 +77,20 @@ test "a new event sorts after all the earlier ones" {
   expect broken_by(state => state.runs.insert("then", flagged)) == ""
   expect broken_by(state => state.runs.insert("past", flagged)) == rule
   for id in ["past", "slow"] {
-    expect broken_by(state => set_clearance(edit state, "slow", clearance_by("ann", id))) == rule
+    expect broken_by(state => set_settlement(edit state, "slow", settlement_by("ann", id))) == rule
   }
 
   // A batch could end between two events that share an id.
   shares_an_id = broken_by(state => {
     state.runs.insert("then", flagged)
-    set_clearance(edit state, "slow", clearance_by("ann", id: "then"))
+    set_settlement(edit state, "slow", settlement_by("ann", id: "then"))
   })
 
   expect shares_an_id == rule
 }
 
 test "a caller who has no account can't clear a flag" {
-  broken = broken_by(state => set_clearance(edit state, "slow", clearance_by("ann")))
+  broken = broken_by(state => set_settlement(edit state, "slow", settlement_by("ann")))
   expect broken == "only an engineer clears a flag"
 }
 

@@ -12,7 +12,7 @@ fn status_of(run: Run) -> Status {
   match run.verdict {
     :unscored => :unscored
     :normal(_) => :normal
-    :flagged(_) => if run.clearance is none { :flagged } else { :cleared }
+    :flagged(_) => if run.settlement is none { :flagged } else { :cleared }
   }
 }
 
@@ -34,10 +34,11 @@ pub RunView is Json { writes_null = true }
 pub fn RunView.of(id: Str, run: Run) -> RunView {
   claim result.id == id and result.job == run.report.job
   claim result.started_at == run.report.started_at and result.duration_ms == run.report.duration_ms
-  claim (result.status is :flagged) == (run.verdict is :flagged(_) and run.clearance is none)
-  claim (result.status is :cleared) == (run.clearance is not none)
+  claim (result.status is :flagged) == (run.verdict is :flagged(_) and run.settlement is none)
+  claim (result.status is :cleared) == (run.settlement is not none)
   claim (result.status is :normal) == (run.verdict is :normal(_))
-  claim result.cleared_by == run.clearance?.engineer_name and result.cleared_at == run.clearance?.at
+  claim result.cleared_by == run.settlement?.engineer_name
+    and result.cleared_at == run.settlement?.at
   claim if run.verdict is :unscored {
     result.baseline is none and result.threshold is none and result.mads_from_median is none
   }
@@ -58,7 +59,7 @@ pub fn RunView.of(id: Str, run: Run) -> RunView {
     baseline: used?.baseline,
     threshold: used?.threshold,
     mads_from_median: used?.baseline.mads_from_median(run.report.duration_ms),
-    cleared_by: run.clearance?.engineer_name,
-    cleared_at: run.clearance?.at,
+    cleared_by: run.settlement?.engineer_name,
+    cleared_at: run.settlement?.at,
   }
 }
