@@ -1,4 +1,4 @@
-// The dashboard's live feed of flags and clearances, as a long poll. The events are read from the
+// The dashboard's live feed of flags and settlements, as a long poll. The events are read from the
 // stored runs, so a client that was away is sent the ones that it missed.
 import error
 import json { Json }
@@ -19,7 +19,7 @@ const batch_size = 100
 // where to start.
 data Position is http.Query { after: Text? }
 
-// `run` is as it was just after it was flagged or cleared.
+// `run` is as it was just after it was flagged or settled.
 data Event is Json { id: Text, run: RunView }
 data Batch is Json { events: List<Event>, next: Text }
 
@@ -59,7 +59,7 @@ fn batch_after(state: State, seen: Str) -> Batch {
   Batch { events: in_order(events_between(state, seen, next)), next }
 }
 
-// The events after `seen`, up to and including `last`. A run that was both flagged and cleared in
+// The events after `seen`, up to and including `last`. A run that was both flagged and settled in
 // that time is found twice, so its events are repeated.
 fn events_between(state: State, seen: Str, last: Str) -> List<Event> {
   claim has_every_event(result, state, seen, last)
@@ -103,7 +103,7 @@ spec fn has_events_of(events: [Event], id: Str, run: Run, seen: Str, last: Str) 
   is_settlement_due = run.settlement is some(settlement) and seen < settlement.id <= last
   (not is_flag_due or events.any(event => event.run.id == id and event.run.status is :flagged))
     and (not is_settlement_due
-      or events.any(event => event.run.id == id and event.run.status is :cleared))
+      or events.any(event => event.run.id == id and event.run.status is :cleared | :confirmed))
 }
 
 spec fn has_event(id: Str, run: Run, event_id: Str) -> Bool {

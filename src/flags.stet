@@ -1,14 +1,15 @@
-// The routes that list flags for the dashboard, and clear false alarms.
+// The routes that list flags for the dashboard, and settle them.
 import json { Json }
 import server/http { Request, Response, SignedIn }
 import server/verbs { Verbs }
 import ./history
-import ./state { Settlement, database }
+import ./state { database, Reason, Settlement }
 import ./views { PageSize, RunView }
 
 pub fn add_routes(edit router: http.Router<Text>) {
   router.read("GET /flags", list)
   router.write("POST /flags/:id/clear", clear)
+  router.write("POST /flags/:id/confirm", confirm)
 }
 
 data Wanted is http.Query { include_cleared: Bool = false, cursor: Text = "", limit: PageSize = 50 }
@@ -31,16 +32,20 @@ fn list(_: SignedIn<Text>, request: Request, wanted: Wanted) -> FlagPage {
 
 fn clear(caller: SignedIn<Text>, request: Request, id: Str) -> Response {
   database.write(request, caller, (state, tx) => {
-    engineer = tx.members.get(tx.user_id) else panic("only a member can sign in to this route")
-    settlement = Settlement {
-      id: tx.new_id(),
-      engineer_id: tx.user_id,
-      engineer_name: engineer.name,
-      at: tx.now,
-    }
-
-    run = history.clear(edit state, id, settlement)
+    settlement = Settlement.by_caller(edit tx, :cleared)
+    run = history.settle(edit state, id, settlement)
     if run.settlement == settlement { tx.log_after_commit("flag {id} cleared by {tx.user_id}") }
+    http.json_of(200, RunView.of(id, run))
+  })
+}
+
+data Incident is Json { reason: Reason }
+
+fn confirm(caller: SignedIn<Text>, request: Request, id: Str, incident: Incident) -> Response {
+  database.write(request, caller, (state, tx) => {
+    settlement = Settlement.by_caller(edit tx, :confirmed(incident.reason))
+    run = history.settle(edit state, id, settlement)
+    if run.settlement == settlement { tx.log_after_commit("flag {id} confirmed by {tx.user_id}") }
     http.json_of(200, RunView.of(id, run))
   })
 }

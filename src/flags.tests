@@ -1,6 +1,8 @@
 import tasks
 import server/scenarios { anonymous, power_loss, start }
-import ./scenes { clear_flag, logged_in, new_engineer, new_scheduler, report, warm_up, with_server }
+import ./scenes {
+  clear_flag, confirm_flag, logged_in, new_engineer, new_scheduler, report, warm_up, with_server,
+}
 
 with scenarios
 
@@ -58,5 +60,38 @@ test "when two engineers clear a flag at once, both see the same clearance" {
     replies = simulate(only: [], () => tasks.map_index(2, i => clear_flag(engineers[i], slow)))
     expect replies[0].text_at("status") == "cleared" and replies[0].body == replies[1].body
     expect engineers[0].get("/job?name=backup").int_at("baseline.runs") == 4
+  })
+}
+
+test "a confirmed run leaves the open list and stays out of the baseline, even after a power loss" {
+  with_server(() => {
+    (cron, ann) = (new_scheduler(), new_engineer("ann"))
+    warm_up(cron, "backup")
+    slow = report(cron, "backup", 4, 9_000)
+    confirmed = confirm_flag(ann, slow)
+    expect confirmed.text_at("status") == "confirmed" and confirmed.text_at("confirmed_by") == "ann"
+
+    power_loss()
+    start([])
+    expect clear_flag(ann, slow).status() == 409
+    expect ann.get("/flags").int_at("flags.size") == 0
+    expect ann.get("/flags?include_cleared=true").json_at("flags") == "[{confirmed.body}]"
+    expect report(cron, "backup", 5, 9_000).json_at("baseline") == slow.json_at("baseline")
+  })
+}
+
+test "a reason is 1 to 200 bytes of printable text" {
+  with_server(() => {
+    (cron, root) = (new_scheduler(), logged_in("root"))
+    warm_up(cron, "backup")
+    (slow, longest) = (report(cron, "backup", 4, 9_000), "é".repeat(100))
+    for reason in ["", "a\nb", "\u{202e}", longest + "x"] {
+      expect confirm_flag(root, slow, reason).status() == 400
+    }
+
+    expect root.post("/flags/{slow.text_at("id")}/confirm", "\{}").status() == 400
+    expect root.post("/flags/nothing/confirm", `{"reason":"x"}`).status() == 404
+    expect confirm_flag(root, slow, longest).text_at("reason") == longest
+    expect confirm_flag(root, slow, "").status() == 400
   })
 }

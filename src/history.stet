@@ -1,13 +1,15 @@
 // Each job's history: which runs make up its baseline, how a new one is added, and how a flag is
-// cleared.
+// settled.
 import error
 import ./scoring { Millis, Policy }
-import ./state { Settlement, Report, Run, State }
+import ./state { Outcome, Report, Run, Settlement, State }
 
 // The settings of a job that reports a run before anyone has configured it.
 pub const default_policy = Policy { threshold: 5, window: 30, min_history: 10 }
 
-spec fn is_suspect(run: Run) -> Bool { run.verdict is :flagged(_) and run.settlement is none }
+spec fn is_suspect(run: Run) -> Bool {
+  run.verdict is :flagged(_) and run.settlement?.outcome is not some(:cleared)
+}
 
 // The runs that the job's next one will be scored against, latest start first.
 pub fn baseline_runs(state: State, job: Str, policy: Policy) -> List<Run> {
@@ -109,11 +111,9 @@ pub spec fn verdict_due(state: State, report: Report) -> scoring.Verdict {
   scoring.score(report.duration_ms, durations, run_count(state, report.job), policy)
 }
 
-// Marks a flag as a false alarm, so that its run counts in later baselines. If it's already been
-// cleared, the first clearance stands.
-pub fn clear(edit state: State, id: Str, settlement: Settlement) -> Run {
-  // Every flag can be cleared, and nothing else can.
-  claim succeeds == ((old state).runs.row(id)?.verdict is some(:flagged(_)))
+// Clears or confirms a flag. If it's already been settled that way, the first settlement stands.
+pub fn settle(edit state: State, id: Str, settlement: Settlement) -> Run {
+  claim succeeds == ((old state).runs.row(id) is some(was) and can_be(was, settlement.outcome))
   claim if succeeds and (old state).runs.row(id) is some(was) {
     state.runs.row(id) == some(result)
       and result.report == was.report
@@ -126,14 +126,29 @@ pub fn clear(edit state: State, id: Str, settlement: Settlement) -> Run {
   claim if fails { identical(state, old state) }
 
   var run = error.found(state.runs.get(id))
-  if not run.was_flagged() {
-    fail error.conflict("this run wasn't flagged", code: "not_flagged")
-  }
-
+  check_can_settle(run, settlement.outcome)
   if run.has_open_flag() {
     run.settlement = settlement
     state.runs.put(id, run)
   }
 
   run
+}
+
+// An open flag can be settled in any way, a settled one only as it was, and no other run at all.
+spec fn can_be(run: Run, outcome: Outcome) -> Bool {
+  settled = run.settlement else return run.verdict is :flagged(_)
+  (settled.outcome is :cleared and outcome is :cleared)
+    or (settled.outcome is :confirmed(_) and outcome is :confirmed(_))
+}
+
+fn check_can_settle(run: Run, outcome: Outcome) {
+  if not run.was_flagged() {
+    fail error.conflict("this run wasn't flagged", code: "not_flagged")
+  }
+
+  settled = run.settlement else return
+  if (settled.outcome, outcome) is not (:cleared, :cleared) | (:confirmed(_), :confirmed(_)) {
+    fail error.conflict("this flag was settled in another way", code: "already_settled")
+  }
 }

@@ -11,6 +11,10 @@ fn with_policy(policy: Policy) -> State {
   state
 }
 
+fn by_ann(outcome: Outcome) -> Settlement {
+  Settlement { id: "event", engineer_id: "1", engineer_name: "ann", at: Moment.epoch(), outcome }
+}
+
 const strict = Policy { threshold: 3, window: 3, min_history: 3 }
 
 test "a burst of slow runs never makes itself look normal" {
@@ -61,7 +65,7 @@ type ShortRun = Int where 0 <= it <= 12
 
 type Step =
   | finish(job: Job, minute: Minute, duration_ms: ShortRun)
-  | clear(pick: u8)
+  | settle(pick: u8, is_incident: Bool)
   | configure(job: Job, half_mads: Small, window: Small, min_history: Small)
 
 test "the flags agree with a plain model" (steps: List<Step>) {
@@ -75,19 +79,13 @@ test "the flags agree with a plain model" (steps: List<Step>) {
         expect add(edit state, job.name, minute, duration_ms).was_flagged()
           == (due.status is :flagged)
       }
-      :clear(pick) => {
+      :settle(pick, is_incident) => {
         open = plain.runs.filter(run => run.status is :flagged)
         if open.is_empty() { continue }
         id = open[Int(pick) % open.size].id
-        _ = plain.clear(id, "ann", Moment.epoch())
-        settlement = Settlement {
-          id: "clear {id}",
-          engineer_id: "1",
-          engineer_name: "ann",
-          at: Moment.epoch(),
-        }
-
-        _ = clear(edit state, id, settlement)
+        status: model.Status = if is_incident { :confirmed } else { :cleared }
+        _ = plain.settle(id, status, none, "ann", Moment.epoch())
+        _ = settle(edit state, id, by_ann(if is_incident { :confirmed("why") } else { :cleared }))
       }
       :configure(job, half_mads, window_size, min_history) => {
         threshold = scoring.Mads.units(50 * half_mads)

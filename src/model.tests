@@ -3,7 +3,7 @@
 import json { Json }
 
 pub type Hundredths = Decimal(2)
-pub type Status = unscored | normal | flagged | cleared
+pub type Status = unscored | normal | flagged | cleared | confirmed
 
 pub data Settings { threshold: Hundredths = 5, window: Int = 30, min_history: Int = 10 }
 pub Settings is Json
@@ -30,6 +30,9 @@ pub data Run {
   mads_from_median: Hundredths? = none,
   cleared_by: Text? = none,
   cleared_at: Moment? = none,
+  confirmed_by: Text? = none,
+  confirmed_at: Moment? = none,
+  reason: Text? = none,
 }
 
 pub Run is Json
@@ -58,7 +61,7 @@ pub fn Model.runs_where(self, is_wanted: fn(Run) -> Bool) -> List<Run> {
 
 pub fn Model.job(self, name: Str) -> Job {
   settings = @settings.get(name) else Settings {}
-  usable = @runs_where(run => run.job == name and run.status is not :flagged)
+  usable = @runs_where(run => run.job == name and run.status is not :flagged | :confirmed)
   recent = usable.last_items(settings.window).map(run => run.duration_ms)
   var job = Job { name, settings, runs: @runs.count(run => run.job == name), baseline: none }
   if not recent.is_empty() {
@@ -96,15 +99,34 @@ pub fn Model.report(edit self, take run: Run) -> Run {
   run
 }
 
-// Returns the run as it is afterward.
-pub fn Model.clear(edit self, id: Str, engineer: Str, now: Moment) -> Run {
+pub fn Model.run(self, id: Str) -> Run {
+  @runs.first_where(run => run.id == id) else panic("there's no such run")
+}
+
+// Gives an open flag this status. Returns the HTTP status that's due.
+pub fn Model.settle(
+  edit self,
+  id: Str,
+  status: Status,
+  reason: Text?,
+  engineer: Str,
+  now: Moment,
+) -> Int {
   edit run = @runs.first_where(each_run => each_run.id == id) else panic("there's no such run")
-  if run.status is :flagged {
-    run.status = :cleared
-    run.cleared_by = engineer
-    run.cleared_at = now
-    @events.push(run)
+  if run.status is not :flagged {
+    return if run.status == status { 200 } else { 409 }
   }
 
-  run
+  run.status = status
+  run.reason = reason
+  if status is :confirmed {
+    run.confirmed_by = engineer
+    run.confirmed_at = now
+  } else {
+    run.cleared_by = engineer
+    run.cleared_at = now
+  }
+
+  @events.push(run)
+  200
 }

@@ -19,6 +19,7 @@ type ShortRun = Int where 0 <= it <= 12
 type Step =
   | finish(job: Job, day: Day, at: TimeOfDay, duration_ms: ShortRun)
   | clear(by: Engineer, pick: u8)
+  | confirm(by: Engineer, pick: u8)
   | configure(job: Job, half_mads: Small, window: Small, min_history: Small)
   | lose_power(sets_clock_back: Bool)
   | poll
@@ -64,19 +65,35 @@ fn World.finish(edit self, job: Str, started_at: Moment, duration_ms: Int) {
   }
 }
 
-fn World.clear(edit self, by: Engineer, pick: Int) {
-  // Generated numbers lean small, and the first runs are never flagged, so count from the latest.
-  run = @plain.runs.reversed()[pick % @plain.runs.size]
-  reply = @engineers[Int(by)].post("/flags/{run.id}/clear", "")
-  if run.status is :unscored | :normal {
-    expect reply.status() == 409
-    return
-  }
+// Generated numbers lean small, and the first runs are never flagged, so count from the latest.
+fn World.pick(self, pick: Int) -> Run { @plain.runs.reversed()[pick % @plain.runs.size] }
 
-  // The model has no clock, so it takes the server's time for a new clearance, if that's about now.
-  now = run_in(reply).cleared_at else panic("the run wasn't cleared")
-  if run.status is :flagged { expect reply.is_time_near("cleared_at", 0s) }
-  expect run_in(reply) == @plain.clear(run.id, by.name, now)
+// The model has no clock, so it takes the server's time for a new settlement, if that's about now.
+fn time_settled(run: Run, reply: Reply) -> Moment {
+  if run.status is not :flagged or reply.status() != 200 { return Moment.epoch() }
+  settled = run_in(reply)
+  field = if settled.status is :confirmed { "confirmed_at" } else { "cleared_at" }
+  expect reply.is_time_near(field, 0s)
+  settled.confirmed_at else settled.cleared_at else panic("the run wasn't settled")
+}
+
+fn World.expect_reply(self, reply: Reply, status: Int, id: Str) {
+  expect reply.status() == status
+  if status == 200 { expect run_in(reply) == @plain.run(id) }
+}
+
+fn World.clear(edit self, by: Engineer, run: Run) {
+  reply = @engineers[Int(by)].post("/flags/{run.id}/clear", "")
+  due = @plain.settle(run.id, :cleared, none, by.name, time_settled(run, reply))
+  @expect_reply(reply, due, run.id)
+}
+
+fn World.confirm(edit self, by: Engineer, run: Run) {
+  reason = "incident {@plain.events.size}"
+  body = json.object().put("reason", reason).finish()
+  reply = @engineers[Int(by)].post("/flags/{run.id}/confirm", body)
+  due = @plain.settle(run.id, :confirmed, reason, by.name, time_settled(run, reply))
+  @expect_reply(reply, due, run.id)
 }
 
 data Event is Json { id: Text, run: Run }
@@ -112,7 +129,7 @@ fn World.list(self, limit: Int) {
   expect @all_pages<Run>("/flags?", "flags", limit)
     == @plain.runs_where(run => run.status is :flagged).reversed()
   expect @all_pages<Run>("/flags?include_cleared=true&", "flags", limit)
-    == @plain.runs_where(run => run.status is :flagged | :cleared).reversed()
+    == @plain.runs_where(run => run.status is not :unscored | :normal).reversed()
 
   names = @plain.settings.keys().sorted()
   expect @all_pages<model.Job>("/jobs?", "jobs", limit) == names.map(name => @plain.job(name))
@@ -128,8 +145,9 @@ fn row_for(run: Run) -> Text {
   threshold = run.threshold else panic("a flagged run has a threshold")
   mads = run.mads_from_median.map(ratio => "{ratio}") else ""
   cleared = "{run.cleared_by else ""}|{run.cleared_at.map(at => "{at}") else ""}"
+  confirmed = "{run.confirmed_by else ""}|{run.confirmed_at.map(at => "{at}") else ""}"
   "{run.job}|{run.started_at}|{run.status.name}|{run.duration_ms}|{usual.median_ms}|{usual.mad_ms}|"
-    + "{mads}|{threshold}|{usual.runs}|{cleared}|'{run.id}"
+    + "{mads}|{threshold}|{usual.runs}|{cleared}|'{run.id}|{confirmed}|{run.reason else ""}"
 }
 
 fn date_of(moment: Moment) -> Text { "{moment}".first_bytes(10) }
@@ -138,7 +156,7 @@ fn World.export(self, first: Int, days: Int) {
   (from, to) = (date_of(moment_of(first, :noon)), date_of(moment_of(first + days - 1, :noon)))
   rows = csv.rows(@get("/flags.csv?from={from}&to={to}").body, ',')
   due = @plain.runs_where(run => {
-    run.status is :flagged | :cleared and from <= date_of(run.started_at) <= to
+    run.status is not :unscored | :normal and from <= date_of(run.started_at) <= to
   })
 
   expect rows[1..].map(row => row.join("|")) == due.map(run => row_for(run))
@@ -147,7 +165,8 @@ fn World.export(self, first: Int, days: Int) {
 fn World.take_step(edit self, step: Step) {
   match step {
     :finish(job, day, at, duration_ms) => @finish(job.name, moment_of(day, at), duration_ms)
-    :clear(by, pick) => @clear(by, pick)
+    :clear(by, pick) => @clear(by, @pick(pick))
+    :confirm(by, pick) => @confirm(by, @pick(pick))
     :configure(job, half_mads, window, min_history) => {
       settings = model.Settings.of(half_mads, window, min_history)
       @plain.settings[job.name] = settings
@@ -191,14 +210,15 @@ test "all that the server sends agrees with a plain model" (steps: Steps) {
   with_server(() => _ = play(steps))
 }
 
-// Mostly reports and clearances, with never a poll, so that the feed has a backlog.
+// Mostly reports and settlements, with never a poll, so that the feed has a backlog.
 fn busy_step(edit rng: random.Rng) -> Step {
   (job, day, small) = (Job.all[rng.below(3)], rng.below(41), 1 + rng.below(5))
-  match rng.below(100) {
+  match rng.below(110) {
     0..=64 => :finish(job, day, TimeOfDay.all[rng.below(3)], rng.below(13))
     65..=89 => :clear(Engineer.all[rng.below(2)], u8(rng.below(256)))
     90..=93 => :configure(job, 1 + rng.below(2), small, 1 + rng.below(5))
     94 => :lose_power(rng.below(2) == 0)
+    95..=104 => :confirm(Engineer.all[rng.below(2)], u8(rng.below(256)))
     else => :export(day, small)
   }
 }
@@ -207,9 +227,10 @@ fn busy_step(edit rng: random.Rng) -> Step {
 test "a long history agrees with the model too" {
   set_time_limit(5m)
   var rng = random.new(each(1, 2, 3))
-  steps = List.filled_by(400, _ => busy_step(edit rng))
+  steps = List.filled_by(440, _ => busy_step(edit rng))
   with_server(() => {
     world = play(steps)
     expect world.events.size > 100 and world.events.count(run => run.status is :cleared) > 20
+    expect world.events.count(run => run.status is :confirmed) > 5
   })
 }

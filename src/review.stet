@@ -37,6 +37,9 @@ table Column       | format: csv.ColumnFormat {
   cleared_by       | :words
   cleared_at       | :general
   run_id           | :codes
+  confirmed_by     | :words
+  confirmed_at     | :general
+  reason           | :words
 }
 
 fn cell(run: RunView, column: Column) -> Text {
@@ -53,6 +56,9 @@ fn cell(run: RunView, column: Column) -> Text {
     :cleared_by => or_blank(run.cleared_by)
     :cleared_at => or_blank(run.cleared_at)
     :run_id => run.id
+    :confirmed_by => or_blank(run.confirmed_by)
+    :confirmed_at => or_blank(run.confirmed_at)
+    :reason => or_blank(run.reason)
   }
 }
 
@@ -74,8 +80,8 @@ spec fn Period.covers(self, moment: Moment) -> Bool {
   @from.day_number() <= moment.micros().floor_div(86_400_000_000) <= @to.day_number()
 }
 
-// The ids of the next flagged runs that come after `last`, and started before `end`. Cleared flags
-// are included, since the review also needs to see the false alarms.
+// The ids of the next flagged runs that come after `last`, and started before `end`. Settled flags
+// are included, since the review also needs to see what each turned out to be.
 fn next_flags(state: State, last: Place, end: Moment) -> List<Text> {
   claim result.size <= rows_at_once
   claim every id in result {

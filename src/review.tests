@@ -1,7 +1,8 @@
 import tasks
 import server/scenarios { Reply, TestClient, anonymous }
 import ./scenes {
-  clear_flag, configure, logged_in, new_scheduler, report, report_at, warm_up, with_server,
+  clear_flag, configure, confirm_flag, logged_in, new_engineer, new_scheduler, report, report_at,
+  warm_up, with_server,
 }
 
 with scenarios
@@ -22,9 +23,9 @@ test "the sheet has open and cleared flags, with the numbers behind each" {
     expect sheet.header("content-type") == "text/csv; charset=utf-8"
     expect sheet.header("content-disposition").contains("flags-2027-01-04-to-2027-01-10.csv")
     expect rows_of(sheet).map(row => row.join("|")) == [
-      "job|started_at|status|duration_ms|median_ms|mad_ms|mads_from_median|threshold|baseline_runs|cleared_by|cleared_at|run_id",
-      "backup|2027-01-05T02:00:00.000Z|cleared|9000|1000|10|800.00|5.00|3|root|{cleared_at}|'{slow.text_at("id")}",
-      "backup|2027-01-06T02:00:00.000Z|flagged|15|1000|10|98.50|5.00|3|||'{fast.text_at("id")}",
+      "job|started_at|status|duration_ms|median_ms|mad_ms|mads_from_median|threshold|baseline_runs|cleared_by|cleared_at|run_id|confirmed_by|confirmed_at|reason",
+      "backup|2027-01-05T02:00:00.000Z|cleared|9000|1000|10|800.00|5.00|3|root|{cleared_at}|'{slow.text_at("id")}|||",
+      "backup|2027-01-06T02:00:00.000Z|flagged|15|1000|10|98.50|5.00|3|||'{fast.text_at("id")}|||",
     ]
   })
 }
@@ -116,6 +117,18 @@ test "a job's name can't run as a formula, and a MAD of zero leaves the ratio bl
     _ = report(cron, job, 11, 61)
     row = rows_of(logged_in("root").get("/flags.csv?from=2027-01-01&to=2027-01-31"))[1]
     expect row[0] == "'{job}" and row[3..7].join("|") == "61|60|0|"
+  })
+}
+
+test "a reason and its engineer's name are guarded as a job's name is" {
+  with_server(() => {
+    (cron, text) = (new_scheduler(), each("=1+1", "007"))
+    engineer = new_engineer("007")
+    warm_up(cron, text)
+    confirmed = confirm_flag(engineer, report(cron, text, 4, 9_000), text)
+    row = rows_of(engineer.get(week))[1]
+    expect row[0] == "'{text}"
+    expect row[12..].join("|") == "'007|{confirmed.text_at("confirmed_at")}|'{text}"
   })
 }
 

@@ -64,3 +64,8 @@ pub fn warm_up(scheduler: TestClient, job: Str, window: Int = 30) {
 pub fn clear_flag(client: TestClient, reported: Reply) -> Reply {
   client.post("/flags/{reported.text_at("id")}/clear", "")
 }
+
+pub fn confirm_flag(client: TestClient, reported: Reply, reason: Str = "disk full") -> Reply {
+  body = json.object().put("reason", reason).finish()
+  client.post("/flags/{reported.text_at("id")}/confirm", body)
+}

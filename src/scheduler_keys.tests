@@ -1,7 +1,8 @@
 import server/scenarios { anonymous, checkpoint }
 import server/two_worlds
 import ./scenes {
-  clear_flag, configure, logged_in, new_engineer, new_scheduler, report, warm_up, with_server,
+  clear_flag, configure, confirm_flag, logged_in, new_engineer, new_scheduler, report, warm_up,
+  with_server,
 }
 
 with scenarios
@@ -52,9 +53,13 @@ test "nobody but an admin can tell that a key was made" {
       () => root.post("/keys", `{"label":"payroll","password":"root password"}`),
     )
 
-    // The test can't make up a flag to clear.
+    // The test can't make up a flag to settle.
     warm_up(cron, "backup")
     slow = report(cron, "backup", 4, 9_000)
-    for outsider in [anonymous(), cron, ann] { _ = clear_flag(outsider, slow) }
+    incident = report(cron, "backup", 5, 9_000)
+    for outsider in [anonymous(), cron, ann] {
+      _ = clear_flag(outsider, slow)
+      _ = confirm_flag(outsider, incident)
+    }
   })
 }

@@ -6,10 +6,11 @@ import server/store
 import ./history
 import ./scoring { Comparison, Millis, Policy, Verdict }
 
-pub type JobName = Text where is_job_name(it), "must be 1 to 200 bytes of printable text"
+pub type JobName = Text where is_short_line(it), "must be 1 to 200 bytes of printable text"
+pub type Reason = Text where is_short_line(it), "must be 1 to 200 bytes of printable text"
 
-fn is_job_name(name: Str) -> Bool {
-  1 <= name.size <= 200 and not name.chars.any(char => char.is_unsafe_to_print())
+fn is_short_line(text: Str) -> Bool {
+  1 <= text.size <= 200 and not text.chars.any(char => char.is_unsafe_to_print())
 }
 
 // What a scheduler says about a run that has finished.
@@ -21,18 +22,48 @@ pub fn Report.has_date(self) -> Bool {
   time.DayNumber.of(@started_at.micros().floor_div(86_400_000_000)) is not none
 }
 
-// Who called a flag a false alarm. Their name is kept for after their account has gone.
-pub data Settlement { id: Text, engineer_id: Text, engineer_name: Text, at: Moment }
+// What a flag turned out to be: a false alarm, or a real incident.
+pub type Outcome = cleared | confirmed(Reason)
+
+// Who settled a flag, and how. Their name is kept for after their account has gone.
+pub data Settlement {
+  id: Text,
+  engineer_id: Text,
+  engineer_name: Text,
+  at: Moment,
+  outcome: Outcome = :cleared,  // Earlier releases could only clear a flag, and saved no outcome.
+}
+
+// A settlement in the name of the change's caller, with the feed's next id.
+pub fn Settlement.by_caller(edit tx: Tx, outcome: Outcome) -> Settlement {
+  engineer = tx.members.get(tx.user_id) else panic("only a member's route settles a flag")
+  Settlement {
+    id: tx.new_id(),
+    engineer_id: tx.user_id,
+    engineer_name: engineer.name,
+    at: tx.now,
+    outcome,
+  }
+}
 
 pub data Run { report: Report, verdict: Verdict, settlement: Settlement? = none }
   where settlement is none or verdict is :flagged(_)
 
 pub Run is store.Row { settlement as "clearance" }
 
-// This stays true once the flag has been cleared.
+// This stays true once the flag has been settled.
 pub fn Run.was_flagged(self) -> Bool { @verdict is :flagged(_) }
 
 pub fn Run.has_open_flag(self) -> Bool { @was_flagged() and @settlement is none }
+
+// Whether the run may be in a baseline.
+fn Run.is_trusted(self) -> Bool {
+  settlement = @settlement else return not @was_flagged()
+  match settlement.outcome {
+    :cleared => true
+    :confirmed(_) => false
+  }
+}
 
 pub data RunIndexes {
   by_job: store.Index<(Text, Moment)>,
@@ -48,7 +79,7 @@ pub data RunIndexes {
   flags: store.Index<(Moment, Text)>,
   open_flags: store.Index<Moment>,
 
-  // The ids of flagged runs and of clearances, which sort in the order that they were saved.
+  // The ids of flagged runs and of settlements, which sort in the order that they were saved.
   events: store.Index<Text>,
 }
 
@@ -63,7 +94,8 @@ pub RunIndexes is store.Indexes<Text, Run> {
     }
 
     if run.settlement is some(settlement) { @events.add(settlement.id) }
-    if run.has_open_flag() { @open_flags.add(started_at) } else { @trusted.add((job, started_at)) }
+    if run.has_open_flag() { @open_flags.add(started_at) }
+    if run.is_trusted() { @trusted.add((job, started_at)) }
   }
 }
 
@@ -117,7 +149,7 @@ pub State is saved_state.Stored {
     })
 
     kept_settlements =
-      tx.keeps_rule("a flag is cleared once, in the caller's name", settled_by_caller)
+      tx.keeps_rule("a flag is settled once, in the caller's name", settled_by_caller)
     proved require kept_settlements
 
     // A dashboard only asks for the events after its last one, so it would never see any other.
@@ -134,7 +166,7 @@ pub State is saved_state.Stored {
     is_engineer = tx.members.get(tx.user_id) is not none
     only_engineers =
       is_engineer or runs.all_changes(before.runs, (_, _, new_run) => new_run?.settlement is none)
-    kept_only_engineers = tx.keeps_rule("only an engineer clears a flag", only_engineers)
+    kept_only_engineers = tx.keeps_rule("only an engineer settles a flag", only_engineers)
     proved require kept_only_engineers
 
     // A job's first report saves the default settings.

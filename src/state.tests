@@ -61,11 +61,14 @@ fn set_settlement(edit state: State, id: Str, settlement: Settlement?) {
   expect state.runs.update(id, run => run.settlement = settlement)
 }
 
-test "a flag is cleared once, in the caller's name" {
-  rule = "a flag is cleared once, in the caller's name"
+test "a flag is settled once, in the caller's name" {
+  rule = "a flag is settled once, in the caller's name"
   expect broken_by(state => set_settlement(edit state, "slow", settlement_by("bo"))) == rule
   expect broken_by(state => set_settlement(edit state, "cleared", settlement_by("ann"))) == rule
   expect broken_by(state => set_settlement(edit state, "cleared", none)) == rule
+
+  confirmed = Settlement { ..settlement_by("bo", id: "earlier"), outcome: :confirmed("why") }
+  expect broken_by(state => set_settlement(edit state, "cleared", confirmed)) == rule
 
   born_cleared = Run { ..new_run("etl", :flagged(used)), settlement: settlement_by("ann") }
   expect broken_by(state => state.runs.insert("new", born_cleared)) == rule
@@ -89,9 +92,9 @@ test "a new event sorts after all the earlier ones" {
   expect shares_an_id == rule
 }
 
-test "a caller who has no account can't clear a flag" {
+test "a caller who has no account can't settle a flag" {
   broken = broken_by(state => set_settlement(edit state, "slow", settlement_by("ann")))
-  expect broken == "only an engineer clears a flag"
+  expect broken == "only an engineer settles a flag"
 }
 
 test "a caller who has no account can only give a new job the default settings" {

@@ -6,13 +6,24 @@ import ./state { Run }
 
 pub type PageSize = Int where 1 <= it <= 200
 
-pub type Status = unscored | normal | flagged | cleared
+pub type Status = unscored | normal | flagged | cleared | confirmed
 
 fn status_of(run: Run) -> Status {
   match run.verdict {
     :unscored => :unscored
     :normal(_) => :normal
-    :flagged(_) => if run.settlement is none { :flagged } else { :cleared }
+    :flagged(_) => match run.settlement?.outcome {
+      none => :flagged
+      some(:cleared) => :cleared
+      some(:confirmed(_)) => :confirmed
+    }
+  }
+}
+
+fn reason_of(run: Run) -> Text? {
+  match (try run.settlement).outcome {
+    :cleared => none
+    :confirmed(reason) => reason
   }
 }
 
@@ -27,6 +38,9 @@ pub data RunView {
   mads_from_median: Mads?,
   cleared_by: Text?,
   cleared_at: Moment?,
+  confirmed_by: Text?,
+  confirmed_at: Moment?,
+  reason: Text?,
 }
 
 pub RunView is Json { writes_null = true }
@@ -35,10 +49,23 @@ pub fn RunView.of(id: Str, run: Run) -> RunView {
   claim result.id == id and result.job == run.report.job
   claim result.started_at == run.report.started_at and result.duration_ms == run.report.duration_ms
   claim (result.status is :flagged) == (run.verdict is :flagged(_) and run.settlement is none)
-  claim (result.status is :cleared) == (run.settlement is not none)
   claim (result.status is :normal) == (run.verdict is :normal(_))
-  claim result.cleared_by == run.settlement?.engineer_name
-    and result.cleared_at == run.settlement?.at
+  claim match run.settlement?.outcome {
+    none => result.status is :unscored | :normal | :flagged and result.reason is none
+    some(:cleared) => result.status is :cleared and result.reason is none
+    some(:confirmed(reason)) => result.status is :confirmed and result.reason == some(reason)
+  }
+
+  // Who settled it, and when, is in one pair of fields, and the other pair is null.
+  spec settled = (run.settlement?.engineer_name, run.settlement?.at)
+  spec cleared = (result.cleared_by, result.cleared_at)
+  spec confirmed = (result.confirmed_by, result.confirmed_at)
+  claim if result.status is :confirmed {
+    confirmed == settled and cleared is (none, none)
+  } else {
+    cleared == settled and confirmed is (none, none)
+  }
+
   claim if run.verdict is :unscored {
     result.baseline is none and result.threshold is none and result.mads_from_median is none
   }
@@ -49,17 +76,22 @@ pub fn RunView.of(id: Str, run: Run) -> RunView {
       and result.mads_from_median == used.baseline.mads_from_median(run.report.duration_ms)
   }
 
-  used = run.verdict.comparison()
+  (used, status) = (run.verdict.comparison(), status_of(run))
+  clearance = if status is :confirmed { none } else { run.settlement }
+  confirmation = if status is :confirmed { run.settlement } else { none }
   RunView {
     id,
     job: run.report.job,
     started_at: run.report.started_at,
     duration_ms: run.report.duration_ms,
-    status: status_of(run),
+    status,
     baseline: used?.baseline,
     threshold: used?.threshold,
     mads_from_median: used?.baseline.mads_from_median(run.report.duration_ms),
-    cleared_by: run.settlement?.engineer_name,
-    cleared_at: run.settlement?.at,
+    cleared_by: clearance?.engineer_name,
+    cleared_at: clearance?.at,
+    confirmed_by: confirmation?.engineer_name,
+    confirmed_at: confirmation?.at,
+    reason: reason_of(run),
   }
 }

@@ -41,7 +41,8 @@ fn export(engineer: web.Client) -> List<Text> {
   var rows = csv.reader(sheet.text(), ','), ids = List<Text>()
   _ = rows.next()  // the header
   while rows.next() {
-    [name, started_at, .., id] = rows.row else panic("a row is too short")
+    [name, started_at, .., id, _confirmed_by, _confirmed_at, _reason] =
+      rows.row else panic("a row is too short")
     minute = Moment.epoch() + (ids.size + 1) * 1m
     if name != job or started_at != "{minute}" { panic("a row is missing, or out of order") }
     ids.push(id.trim_prefix("'"))
