@@ -1,7 +1,7 @@
 // Each job's history: which runs make up its baseline, how a new one is added, and how a flag is
 // settled.
 import error
-import ./scoring { Millis, Policy }
+import ./scoring { Millis, Policy, RunCount, Verdict }
 import ./state { Outcome, Report, Run, Settlement, State }
 
 // The settings of a job that reports a run before anyone has configured it.
@@ -11,9 +11,13 @@ spec fn is_suspect(run: Run) -> Bool {
   run.verdict is :flagged(_) and run.settlement?.outcome is not some(:cleared)
 }
 
-// The runs that the job's next one will be scored against, latest start first.
-pub fn baseline_runs(state: State, job: Str, policy: Policy) -> List<Run> {
-  claim result.size <= policy.window
+spec fn is_before_change(state: State, report: Report) -> Bool {
+  state.baseline_from.row(report.job) is some(from) and report.started_at < from
+}
+
+// The job's latest runs that may be in its baseline, latest start first.
+pub fn baseline_runs(state: State, job: Str, limit: RunCount) -> List<Run> {
+  claim result.size <= limit
   claim every i in 1..result.size {
     result[i].report.started_at < result[i - 1].report.started_at
   }
@@ -21,21 +25,28 @@ pub fn baseline_runs(state: State, job: Str, policy: Policy) -> List<Run> {
   claim result.all_distinct(run => run.report.started_at)
 
   claim every run in result { not is_suspect(run) }
+  claim every run in result { not is_before_change(state, run.report) }
   claim every run in result { run.report.job == job }
   claim every run in result {
     any id: Text { state.runs.row(id) == some(run) }
   }
 
-  // A run is only left out if it's suspect, or the window is full of runs that started no earlier.
+  // A run is only left out if it's suspect or from before an accepted change, or the list is full
+  // of runs that started no earlier.
   claim every id: Text {
     if state.runs.row(id) is some(run) and run.report.job == job and not result.has(run) {
       is_suspect(run)
-        or (result.size == policy.window
+        or is_before_change(state, run.report)
+        or (result.size == limit
           and result[result.size - 1].report.started_at >= run.report.started_at)
     }
   }
 
-  runs = state.runs.all_by(it => it.trusted).under(job).reversed().limit(policy.window).values()
+  trusted = state.runs.all_by(it => it.trusted).under(job)
+  runs = match state.baseline_from.get(job) {
+    none => trusted.reversed().limit(limit).values()
+    some(from) => trusted.from((job, from)).reversed().limit(limit).values()
+  }
 
   // The store's claims don't say that a walk by an index gives each row only once.
   for i in 1..runs.size {
@@ -48,7 +59,7 @@ pub fn baseline_runs(state: State, job: Str, policy: Policy) -> List<Run> {
 }
 
 pub fn window(state: State, job: Str, policy: Policy) -> List<Millis> {
-  baseline_runs(state, job, policy).map(run => run.report.duration_ms)
+  baseline_runs(state, job, policy.window).map(run => run.report.duration_ms)
 }
 
 pub fn run_count(state: State, job: Str) -> Size {
@@ -88,27 +99,46 @@ pub fn record(edit state: State, id: Str, report: Report) -> Run {
     result.verdict is :unscored
   }
 
+  claim if is_before_change(old state, report) { result.verdict is :unscored }
+
   // No other run changes, and nor do any settings, except that a new job gets the defaults.
   claim state.runs.differs_only_at((old state).runs, id)
   claim state.jobs.differs_only_at((old state).jobs, report.job)
   claim state.jobs.row(report.job) == some(policy_of(old state, report.job))
+  claim identical(state.baseline_from, (old state).baseline_from)
 
   job = report.job
   policy = state.jobs.get(job) else default_policy
-  verdict =
-    scoring.score(report.duration_ms, window(state, job, policy), run_count(state, job), policy)
-  run = Run { report, verdict }
+  run = Run { report, verdict: verdict_for(state, report, policy) }
   if not state.jobs.has(job) { state.jobs.insert(job, policy) }
   state.runs.insert(id, run)
   run
 }
 
+fn verdict_for(state: State, report: Report, policy: Policy) -> Verdict {
+  job = report.job
+  earlier_runs = match state.baseline_from.get(job) {
+    none => run_count(state, job)
+    some(from) if report.started_at < from => return :unscored
+    some(_) => baseline_runs(state, job, policy.min_history).size
+  }
+
+  scoring.score(report.duration_ms, window(state, job, policy), earlier_runs, policy)
+}
+
 spec fn policy_of(state: State, job: Str) -> Policy { state.jobs.row(job) else default_policy }
 
-pub spec fn verdict_due(state: State, report: Report) -> scoring.Verdict {
+pub spec fn verdict_due(state: State, report: Report) -> Verdict {
+  if is_before_change(state, report) { return :unscored }
   policy = policy_of(state, report.job)
-  durations = baseline_runs(state, report.job, policy).map(run => run.report.duration_ms)
-  scoring.score(report.duration_ms, durations, run_count(state, report.job), policy)
+  durations = baseline_runs(state, report.job, policy.window).map(run => run.report.duration_ms)
+  earlier_runs = if state.baseline_from.row(report.job) is none {
+    run_count(state, report.job)
+  } else {
+    baseline_runs(state, report.job, policy.min_history).size
+  }
+
+  scoring.score(report.duration_ms, durations, earlier_runs, policy)
 }
 
 // Clears or confirms a flag. If it's already been settled that way, the first settlement stands.
@@ -123,6 +153,7 @@ pub fn settle(edit state: State, id: Str, settlement: Settlement) -> Run {
 
   // No other run changes, and nor do any settings.
   claim state.runs.differs_only_at((old state).runs, id) and identical(state.jobs, (old state).jobs)
+  claim identical(state.baseline_from, (old state).baseline_from)
   claim if fails { identical(state, old state) }
 
   var run = error.found(state.runs.get(id))

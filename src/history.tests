@@ -55,6 +55,33 @@ test "flagged runs count toward the minimum history, so raising it doesn't let a
   expect add(edit state, "backup", 6, 900).was_flagged()
 }
 
+test "after a change, the minimum history counts usable runs since then, past the window" {
+  policy = Policy { ..strict, window: 1 }
+  var state = with_policy(policy)
+  for minute in 0..5 {
+    _ = add(edit state, "backup", minute, if minute < 3 { 100 } else { 900 })
+  }
+
+  _ = settle(edit state, "backup 3", by_ann(:confirmed("why")))
+  state.baseline_from.put("backup", Moment.epoch() + 2m)
+
+  // Minute 3 is confirmed and minute 4 is open, so only minute 2 counts so far.
+  for minute in [5, 6] {
+    expect add(edit state, "backup", minute, 500).verdict is :unscored
+  }
+
+  expect add(edit state, "backup", 7, 100).was_flagged()
+}
+
+test "a run from before its job's change isn't scored or scored against" {
+  var state = with_policy(Policy { ..strict, min_history: 1 })
+  for minute in [0, 2] { _ = add(edit state, "backup", minute, 100) }
+  _ = add(edit state, "backup2", 0, 7)
+  state.baseline_from.put("backup", Moment.epoch() + 2m)
+  expect add(edit state, "backup", 1, 900).verdict is :unscored
+  expect window(state, "backup", strict) == [100] and window(state, "backup2", strict) == [7]
+}
+
 // The rest of this file compares the history with the plain model. replies.tests does that for the
 // whole server, but this is quick enough to try many more histories.
 

@@ -20,7 +20,14 @@ pub fn add_routes(edit router: http.Router<Text>) {
 }
 
 // `baseline` is what the job's next run will be compared with, once it has enough history.
-data JobView { name: Text, settings: Policy, runs: Size, baseline: Baseline? }
+data JobView {
+  name: Text,
+  settings: Policy,
+  runs: Size,
+  baseline: Baseline?,
+  baseline_from: Moment?,
+}
+
 JobView is Json { writes_null = true }
 
 fn JobView.of(state: State, name: Str, policy: Policy) -> JobView {
@@ -29,6 +36,7 @@ fn JobView.of(state: State, name: Str, policy: Policy) -> JobView {
     settings: policy,
     runs: history.run_count(state, name),
     baseline: Baseline.of(history.window(state, name, policy)),
+    baseline_from: state.baseline_from.get(name),
   }
 }
 

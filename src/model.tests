@@ -16,7 +16,14 @@ pub fn Settings.of(half_mads: Int, window: Int, min_history: Int) -> Settings {
 pub data Baseline { runs: Int, median_ms: Int, mad_ms: Int }
 pub Baseline is Json
 
-pub data Job { name: Text, settings: Settings, runs: Int, baseline: Baseline? }
+pub data Job {
+  name: Text,
+  settings: Settings,
+  runs: Int,
+  baseline: Baseline?,
+  baseline_from: Moment? = none,
+}
+
 pub Job is Json
 
 pub data Run {

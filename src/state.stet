@@ -102,6 +102,9 @@ pub RunIndexes is store.Indexes<Text, Run> {
 pub type State {
   pub jobs: store.Table<Text, Policy> = store.Table(),
   pub runs: store.Table<Text, Run, store.InMemory, RunIndexes> = store.Table(),
+
+  // For each job that has an accepted change, the start of the run at which it last changed.
+  pub baseline_from: store.Table<Text, Moment> = store.Table(),
 }
 
 pub State is store.Tables
@@ -113,7 +116,8 @@ pub State is saved_state.Stored {
 
   // This runs after every change, whichever route made it. If a rule is broken, nothing is saved.
   fn rules(before: State, after: State, edit tx: Tx) {
-    State { jobs, runs } = after  // A new table won't compile until it's listed here.
+    // A new table won't compile until it's listed here.
+    State { jobs, runs, baseline_from } = after
 
     history_is_fixed = runs.all_changes(before.runs, (_, old_run, new_run) => {
       was = old_run else return true
@@ -168,6 +172,14 @@ pub State is saved_state.Stored {
       is_engineer or runs.all_changes(before.runs, (_, _, new_run) => new_run?.settlement is none)
     kept_only_engineers = tx.keeps_rule("only an engineer settles a flag", only_engineers)
     proved require kept_only_engineers
+
+    only_moves_on = baseline_from.all_changes(before.baseline_from, (_, old_from, new_from) => {
+      was = old_from else return true
+      new_from is some(from) and was <= from
+    })
+
+    kept_changes = tx.keeps_rule("a job's baseline_from never goes back", only_moves_on)
+    proved require kept_changes
 
     // A job's first report saves the default settings.
     only_adds_defaults = jobs.all_changes(before.jobs, (_, old_policy, new_policy) => {

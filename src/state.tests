@@ -20,6 +20,8 @@ fn broken_by(make_edit: fn(edit State)) -> Text {
     settlement: settlement_by("bo", id: "earlier"),
   })
 
+  before.baseline_from.insert("vacuum", Moment.epoch())
+
   var after = copy before, tx = saved_state.fake_tx("ann", Moment.epoch())
   make_edit(edit after)
   saved_state.run_rules(before, after, edit tx)
@@ -103,4 +105,10 @@ test "a caller who has no account can only give a new job the default settings" 
   expect broken_by(state => state.jobs.put("etl", lax)) == rule
   expect broken_by(state => state.jobs.put("backup", history.default_policy)) == rule
   expect broken_by(state => state.jobs.remove("backup")) == rule
+}
+
+test "a job's baseline_from never goes back" {
+  rule = "a job's baseline_from never goes back"
+  expect broken_by(state => state.baseline_from.put("vacuum", Moment.epoch() - 1us)) == rule
+  expect broken_by(state => state.baseline_from.remove("vacuum")) == rule
 }
