@@ -103,7 +103,9 @@ spec fn has_events_of(events: [Event], id: Str, run: Run, seen: Str, last: Str) 
   is_settlement_due = run.settlement is some(settlement) and seen < settlement.id <= last
   (not is_flag_due or events.any(event => event.run.id == id and event.run.status is :flagged))
     and (not is_settlement_due
-      or events.any(event => event.run.id == id and event.run.status is :cleared | :confirmed))
+      or events.any(
+        event => event.run.id == id and event.run.status is :cleared | :confirmed | :accepted
+      ))
 }
 
 spec fn has_event(id: Str, run: Run, event_id: Str) -> Bool {

@@ -10,6 +10,7 @@ pub fn add_routes(edit router: http.Router<Text>) {
   router.read("GET /flags", list)
   router.write("POST /flags/:id/clear", clear)
   router.write("POST /flags/:id/confirm", confirm)
+  router.write("POST /flags/:id/accept", accept)
 }
 
 data Wanted is http.Query { include_cleared: Bool = false, cursor: Text = "", limit: PageSize = 50 }
@@ -47,5 +48,21 @@ fn confirm(caller: SignedIn<Text>, request: Request, id: Str, incident: Incident
     run = history.settle(edit state, id, settlement)
     if run.settlement == settlement { tx.log_after_commit("flag {id} confirmed by {tx.user_id}") }
     http.json_of(200, RunView.of(id, run))
+  })
+}
+
+// `through` is the id of the last run that the engineer has looked at.
+data LastingChange is Json { reason: Reason, through: Text }
+
+// It's all one change to the store, so it's saved whole or not at all.
+fn accept(caller: SignedIn<Text>, request: Request, id: Str, change: LastingChange) -> Response {
+  database.write(request, caller, (state, tx) => {
+    was_open = state.runs.get(id) is some(run) and run.has_open_flag()
+    accepted = history.accept(edit state, edit tx, id, change.through, change.reason)
+    if was_open {
+      tx.log_after_commit("flag {id} accepted through {change.through} by {tx.user_id}")
+    }
+
+    http.json_of(200, RunView.of(id, accepted))
   })
 }

@@ -1,14 +1,17 @@
 // Each job's history: which runs make up its baseline, how a new one is added, and how a flag is
 // settled.
 import error
+import server/saved_state { Tx }
 import ./scoring { Millis, Policy, RunCount, Verdict }
-import ./state { Outcome, Report, Run, Settlement, State }
+import ./state { Outcome, Reason, Report, Run, Settlement, State }
 
 // The settings of a job that reports a run before anyone has configured it.
 pub const default_policy = Policy { threshold: 5, window: 30, min_history: 10 }
 
+const max_flags_accepted = 1_000
+
 spec fn is_suspect(run: Run) -> Bool {
-  run.verdict is :flagged(_) and run.settlement?.outcome is not some(:cleared)
+  run.verdict is :flagged(_) and run.settlement?.outcome is not some(:cleared | :accepted(_))
 }
 
 spec fn is_before_change(state: State, report: Report) -> Bool {
@@ -143,6 +146,8 @@ pub spec fn verdict_due(state: State, report: Report) -> Verdict {
 
 // Clears or confirms a flag. If it's already been settled that way, the first settlement stands.
 pub fn settle(edit state: State, id: Str, settlement: Settlement) -> Run {
+  proved require settlement.outcome is not :accepted(_)
+
   claim succeeds == ((old state).runs.row(id) is some(was) and can_be(was, settlement.outcome))
   claim if succeeds and (old state).runs.row(id) is some(was) {
     state.runs.row(id) == some(result)
@@ -166,11 +171,52 @@ pub fn settle(edit state: State, id: Str, settlement: Settlement) -> Run {
   run
 }
 
+// Accepts that a job changed at the flag `id`. That settles its open flags from there to the run
+// `through`, and leaves its earlier runs out of its baseline. If the flag has already been
+// accepted, nothing changes.
+pub fn accept(edit state: State, edit tx: Tx, id: Str, through: Str, reason: Reason) -> Run {
+  first = error.found(state.runs.get(id))
+  Report { job, started_at: start, .. } = first.report
+  end = end_of_range(state, first.report, through)
+  check_can_settle(first, :accepted(reason))
+  if not first.has_open_flag() { return first }
+
+  flags = open_flags_between(state, job, start, end)
+  if flags.size > max_flags_accepted {
+    fail error.conflict("that range has more than 1,000 open flags", code: "too_many_flags")
+  }
+
+  for flag in flags {
+    settlement = Settlement.by_caller(edit tx, :accepted(reason))
+    _ = state.runs.update(flag, run => run.settlement = settlement)
+  }
+
+  state.baseline_from.put(job, max(start, state.baseline_from.get(job) else start))
+  state.runs.get(id) else panic("no run is ever removed")
+}
+
+fn end_of_range(state: State, first: Report, through: Str) -> Moment {
+  if state.runs.get(through)?.report is some(last)
+      and last.job == first.job
+      and last.started_at >= first.started_at {
+    return last.started_at
+  }
+
+  fail error.bad_request("through must be this run, or a later one of its job", code: "bad_through")
+}
+
+// Their ids, oldest start first. It stops at one more than can be accepted.
+fn open_flags_between(state: State, job: Str, start: Moment, end: Moment) -> List<Text> {
+  open = state.runs.all_by(it => it.open_by_job)
+  open.from((job, start)).through((job, end)).limit(max_flags_accepted + 1).keys()
+}
+
 // An open flag can be settled in any way, a settled one only as it was, and no other run at all.
 spec fn can_be(run: Run, outcome: Outcome) -> Bool {
   settled = run.settlement else return run.verdict is :flagged(_)
   (settled.outcome is :cleared and outcome is :cleared)
     or (settled.outcome is :confirmed(_) and outcome is :confirmed(_))
+    or (settled.outcome is :accepted(_) and outcome is :accepted(_))
 }
 
 fn check_can_settle(run: Run, outcome: Outcome) {
@@ -179,7 +225,8 @@ fn check_can_settle(run: Run, outcome: Outcome) {
   }
 
   settled = run.settlement else return
-  if (settled.outcome, outcome) is not (:cleared, :cleared) | (:confirmed(_), :confirmed(_)) {
-    fail error.conflict("this flag was settled in another way", code: "already_settled")
+  match (settled.outcome, outcome) {
+    (:cleared, :cleared) | (:confirmed(_), :confirmed(_)) | (:accepted(_), :accepted(_)) => {}
+    else => fail error.conflict("this flag was settled in another way", code: "already_settled")
   }
 }

@@ -4,8 +4,8 @@ import server/access_test { Customer }
 import server/request_search
 import server/scenarios { anonymous, checkpoint }
 import ./scenes {
-  clear_flag, confirm_flag, credentials, logged_in, new_engineer, new_scheduler, report, warm_up,
-  with_server,
+  accept_flag, clear_flag, confirm_flag, credentials, logged_in, new_engineer, new_scheduler,
+  report, warm_up, with_server,
 }
 
 with scenarios
@@ -19,6 +19,8 @@ fn set_up(name: Str) -> Customer {
   _ = clear_flag(engineer, report(cron, job, 4, 9_000))
   _ = report(cron, job, 5, 9_000)
   _ = confirm_flag(engineer, report(cron, job, 6, 9_000))
+  change = report(cron, job, 7, 9_000)
+  _ = accept_flag(engineer, change, change)
   for path in [
     "/job?name={job.percent_encode()}",
     "/runs?job={job.percent_encode()}",

@@ -69,3 +69,13 @@ pub fn confirm_flag(client: TestClient, reported: Reply, reason: Str = "disk ful
   body = json.object().put("reason", reason).finish()
   client.post("/flags/{reported.text_at("id")}/confirm", body)
 }
+
+pub fn accept_flag(
+  client: TestClient,
+  reported: Reply,
+  through: Reply,
+  reason: Str = "new index",
+) -> Reply {
+  body = json.object().put("reason", reason).put("through", through.text_at("id")).finish()
+  client.post("/flags/{reported.text_at("id")}/accept", body)
+}

@@ -1,8 +1,8 @@
 import server/scenarios { anonymous, checkpoint }
 import server/two_worlds
 import ./scenes {
-  clear_flag, configure, confirm_flag, logged_in, new_engineer, new_scheduler, report, warm_up,
-  with_server,
+  accept_flag, clear_flag, configure, confirm_flag, logged_in, new_engineer, new_scheduler, report,
+  warm_up, with_server,
 }
 
 with scenarios
@@ -57,9 +57,11 @@ test "nobody but an admin can tell that a key was made" {
     warm_up(cron, "backup")
     slow = report(cron, "backup", 4, 9_000)
     incident = report(cron, "backup", 5, 9_000)
+    change = report(cron, "backup", 6, 9_000)
     for outsider in [anonymous(), cron, ann] {
       _ = clear_flag(outsider, slow)
       _ = confirm_flag(outsider, incident)
+      _ = accept_flag(outsider, change, change)
     }
   })
 }

@@ -22,8 +22,8 @@ pub fn Report.has_date(self) -> Bool {
   time.DayNumber.of(@started_at.micros().floor_div(86_400_000_000)) is not none
 }
 
-// What a flag turned out to be: a false alarm, or a real incident.
-pub type Outcome = cleared | confirmed(Reason)
+// What a flag turned out to be: a false alarm, a real incident, or part of a lasting change.
+pub type Outcome = cleared | confirmed(Reason) | accepted(Reason)
 
 // Who settled a flag, and how. Their name is kept for after their account has gone.
 pub data Settlement {
@@ -60,7 +60,7 @@ pub fn Run.has_open_flag(self) -> Bool { @was_flagged() and @settlement is none 
 fn Run.is_trusted(self) -> Bool {
   settlement = @settlement else return not @was_flagged()
   match settlement.outcome {
-    :cleared => true
+    :cleared | :accepted(_) => true
     :confirmed(_) => false
   }
 }
@@ -79,6 +79,9 @@ pub data RunIndexes {
   flags: store.Index<(Moment, Text)>,
   open_flags: store.Index<Moment>,
 
+  // So that an acceptance finds its flags without reading the runs between them.
+  open_by_job: store.Index<(Text, Moment)>,
+
   // The ids of flagged runs and of settlements, which sort in the order that they were saved.
   events: store.Index<Text>,
 }
@@ -94,8 +97,11 @@ pub RunIndexes is store.Indexes<Text, Run> {
     }
 
     if run.settlement is some(settlement) { @events.add(settlement.id) }
-    if run.has_open_flag() { @open_flags.add(started_at) }
     if run.is_trusted() { @trusted.add((job, started_at)) }
+    if run.has_open_flag() {
+      @open_flags.add(started_at)
+      @open_by_job.add((job, started_at))
+    }
   }
 }
 
@@ -180,6 +186,12 @@ pub State is saved_state.Stored {
 
     kept_changes = tx.keeps_rule("a job's baseline_from never goes back", only_moves_on)
     proved require kept_changes
+
+    only_engineers_accept =
+      is_engineer or baseline_from.all_changes(before.baseline_from, (_, _, _) => false)
+    kept_acceptances =
+      tx.keeps_rule("only an engineer moves a baseline_from", only_engineers_accept)
+    proved require kept_acceptances
 
     // A job's first report saves the default settings.
     only_adds_defaults = jobs.all_changes(before.jobs, (_, old_policy, new_policy) => {

@@ -107,6 +107,12 @@ test "a caller who has no account can only give a new job the default settings" 
   expect broken_by(state => state.jobs.remove("backup")) == rule
 }
 
+test "a caller who has no account can't move a job's baseline_from" {
+  job = each("backup", "vacuum")
+  expect broken_by(state => state.baseline_from.put(job, Moment.epoch() + 1us))
+    == "only an engineer moves a baseline_from"
+}
+
 test "a job's baseline_from never goes back" {
   rule = "a job's baseline_from never goes back"
   expect broken_by(state => state.baseline_from.put("vacuum", Moment.epoch() - 1us)) == rule

@@ -6,7 +6,7 @@ import ./state { Run }
 
 pub type PageSize = Int where 1 <= it <= 200
 
-pub type Status = unscored | normal | flagged | cleared | confirmed
+pub type Status = unscored | normal | flagged | cleared | confirmed | accepted
 
 fn status_of(run: Run) -> Status {
   match run.verdict {
@@ -16,6 +16,7 @@ fn status_of(run: Run) -> Status {
       none => :flagged
       some(:cleared) => :cleared
       some(:confirmed(_)) => :confirmed
+      some(:accepted(_)) => :accepted
     }
   }
 }
@@ -23,7 +24,7 @@ fn status_of(run: Run) -> Status {
 fn reason_of(run: Run) -> Text? {
   match (try run.settlement).outcome {
     :cleared => none
-    :confirmed(reason) => reason
+    :confirmed(reason) | :accepted(reason) => reason
   }
 }
 
@@ -54,6 +55,7 @@ pub fn RunView.of(id: Str, run: Run) -> RunView {
     none => result.status is :unscored | :normal | :flagged and result.reason is none
     some(:cleared) => result.status is :cleared and result.reason is none
     some(:confirmed(reason)) => result.status is :confirmed and result.reason == some(reason)
+    some(:accepted(reason)) => result.status is :accepted and result.reason == some(reason)
   }
 
   // Who settled it, and when, is in one pair of fields, and the other pair is null.
