@@ -3,7 +3,7 @@
 import json { Json }
 
 pub type Hundredths = Decimal(2)
-pub type Status = unscored | normal | flagged | cleared | confirmed
+pub type Status = unscored | normal | flagged | cleared | confirmed | accepted
 
 pub data Settings { threshold: Hundredths = 5, window: Int = 30, min_history: Int = 10 }
 pub Settings is Json
@@ -47,6 +47,7 @@ pub Run is Json
 // `runs` and `events` are in the order that they happened.
 pub data Model {
   settings: Map<Text, Settings> = Map(),
+  changed_at: Map<Text, Moment> = Map(),
   runs: List<Run> = [],
   events: List<Run> = [],
 }
@@ -66,11 +67,22 @@ pub fn Model.runs_where(self, is_wanted: fn(Run) -> Bool) -> List<Run> {
   @runs.filter(is_wanted).sorted_by(run => run.started_at)
 }
 
+fn Model.is_before_change(self, run: Run) -> Bool {
+  @changed_at.get(run.job) is some(change) and run.started_at < change
+}
+
+fn Model.usable_runs(self, job: Str) -> List<Run> {
+  @runs_where(run => {
+    run.job == job and run.status is not :flagged | :confirmed and not @is_before_change(run)
+  })
+}
+
 pub fn Model.job(self, name: Str) -> Job {
   settings = @settings.get(name) else Settings {}
-  usable = @runs_where(run => run.job == name and run.status is not :flagged | :confirmed)
+  usable = @usable_runs(name)
   recent = usable.last_items(settings.window).map(run => run.duration_ms)
   var job = Job { name, settings, runs: @runs.count(run => run.job == name), baseline: none }
+  job.baseline_from = @changed_at.get(name)
   if not recent.is_empty() {
     median_ms = median(copy recent)
     mad_ms = median(recent.map(n => (n - median_ms).abs()))
@@ -87,7 +99,10 @@ pub fn Model.find(self, job: Str, started_at: Moment) -> Run? {
 // Scores a new run, and returns it with its verdict.
 pub fn Model.report(edit self, take run: Run) -> Run {
   job = @job(run.job)
-  if job.runs >= job.settings.min_history and job.baseline is some(usual) {
+  history = if job.baseline_from is none { job.runs } else { @usable_runs(run.job).size }
+  if history >= job.settings.min_history
+      and not @is_before_change(run)
+      and job.baseline is some(usual) {
     off_by = (run.duration_ms - usual.median_ms).abs()
     var is_odd = off_by != 0
     if usual.mad_ms != 0 {
@@ -135,5 +150,29 @@ pub fn Model.settle(
   }
 
   @events.push(run)
+  200
+}
+
+// Returns the HTTP status that's due.
+pub fn Model.accept(
+  edit self,
+  id: Str,
+  through: Str,
+  reason: Text,
+  engineer: Str,
+  now: Moment,
+) -> Int {
+  (first, last) = (@run(id), @run(through))
+  if last.job != first.job or last.started_at < first.started_at { return 400 }
+  if first.status is :accepted { return 200 }
+  flags = @runs_where(run => {
+    run.job == first.job
+      and run.status is :flagged
+      and first.started_at <= run.started_at <= last.started_at
+  })
+
+  if first.status is not :flagged or flags.size > 1_000 { return 409 }
+  for flag in flags { _ = @settle(flag.id, :accepted, reason, engineer, now) }
+  if not @is_before_change(first) { @changed_at[first.job] = first.started_at }
   200
 }

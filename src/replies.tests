@@ -20,6 +20,7 @@ type Step =
   | finish(job: Job, day: Day, at: TimeOfDay, duration_ms: ShortRun)
   | clear(by: Engineer, pick: u8)
   | confirm(by: Engineer, pick: u8)
+  | accept(by: Engineer, pick: u8, through: u8)
   | configure(job: Job, half_mads: Small, window: Small, min_history: Small)
   | lose_power(sets_clock_back: Bool)
   | poll
@@ -96,6 +97,17 @@ fn World.confirm(edit self, by: Engineer, run: Run) {
   @expect_reply(reply, due, run.id)
 }
 
+// Half of the time, `through` is one of the runs that are allowed.
+fn World.accept(edit self, by: Engineer, run: Run, through: Int) {
+  later = @plain.runs_where(other => other.job == run.job and other.started_at >= run.started_at)
+  last = if through % 2 == 0 { later[(through / 2) % later.size] } else { @pick(through / 2) }
+  reason = "change {@plain.events.size}"
+  body = json.object().put("reason", reason).put("through", last.id).finish()
+  reply = @engineers[Int(by)].post("/flags/{run.id}/accept", body)
+  due = @plain.accept(run.id, last.id, reason, by.name, time_settled(run, reply))
+  @expect_reply(reply, due, run.id)
+}
+
 data Event is Json { id: Text, run: Run }
 
 // Asks for one batch, which has to be the next 100 events, or all that there are.
@@ -167,6 +179,7 @@ fn World.take_step(edit self, step: Step) {
     :finish(job, day, at, duration_ms) => @finish(job.name, moment_of(day, at), duration_ms)
     :clear(by, pick) => @clear(by, @pick(pick))
     :confirm(by, pick) => @confirm(by, @pick(pick))
+    :accept(by, pick, through) => @accept(by, @pick(pick), through)
     :configure(job, half_mads, window, min_history) => {
       settings = model.Settings.of(half_mads, window, min_history)
       @plain.settings[job.name] = settings
@@ -232,5 +245,30 @@ test "a long history agrees with the model too" {
     world = play(steps)
     expect world.events.size > 100 and world.events.count(run => run.status is :cleared) > 20
     expect world.events.count(run => run.status is :confirmed) > 5
+  })
+}
+
+// An acceptance leaves most of a job's days before its change, so it has a history of its own, in
+// which the days move on and engineers settle recent runs.
+test "a long history of lasting changes agrees with the model" {
+  set_time_limit(5m)
+  var rng = random.new(each(1, 2, 3))
+  steps = List.filled_by(300, i => {
+    (by, pick, day) = (Engineer.all[rng.below(2)], u8(rng.below(12)), i / 9 + rng.below(7))
+    step: Step = match rng.below(100) {
+      0..=59 => :finish(Job.all[rng.below(2)], day, TimeOfDay.all[rng.below(3)], rng.below(13))
+      60..=81 => :accept(by, pick, u8(rng.below(24)))
+      82..=86 => :confirm(by, pick)
+      87..=91 => :clear(by, pick)
+      92..=95 => :configure(Job.all[rng.below(2)], 1, 1 + rng.below(3), 1 + rng.below(4))
+      96 => :lose_power(rng.below(2) == 0)
+      else => :list(5)
+    }
+
+    step
+  })
+
+  with_server(() => {
+    expect play(steps).events.count(run => run.status is :accepted) > 10
   })
 }
