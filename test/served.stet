@@ -11,6 +11,7 @@ data NewKey is Json { label: Text, password: Text }
 data Key is Json { key: Text }
 data Report is Json { job: Text, started_at: Moment, duration_ms: Int }
 data Run is Json { status: Text }
+data LastingChange is Json { reason: Text, through: Text }
 
 pub const longest_ms = 1_000_000_000_000
 
@@ -75,4 +76,11 @@ pub fn try_report(
   result = scheduler.send("/runs", request)
   if result.status() == 507 { return none }
   result.require_success(request).parse_json<Run>().status
+}
+
+// Returns the HTTP status.
+pub fn accept(engineer: web.Client, id: Str, through: Str, reason: Str) -> Int {
+  body = json.encode(LastingChange { reason, through })
+  request = web.Request { method: "POST", body: :bytes("application/json", body.bytes) }
+  engineer.send("/flags/{id}/accept", request).status() else panic("the server didn't answer")
 }

@@ -11,8 +11,10 @@ const old_files = embed "old_data/"
 // What that build told a new dashboard, after the clearance.
 const position: Str = "06647cf9618c903814d2c835cf5c5e06"
 
-data Run is Json { id: Text, status: Text, cleared_by: Text? }
+data Run is Json { id: Text, status: Text, cleared_by: Text?, reason: Text? }
 data Runs is Json { runs: List<Run> }
+data Baseline is Json { runs: Int, median_ms: Int, mad_ms: Int }
+data Job is Json { baseline: Baseline }
 data Event is Json { id: Text, run: Run }
 data Batch is Json { events: List<Event>, next: Text }
 
@@ -28,9 +30,28 @@ fn main() {
     panic("the runs aren't as they were saved")
   }
 
-  if runs[6].cleared_by != "root" { panic("the clearance isn't as it was saved") }
+  if runs[6].cleared_by != "root" or runs[6].reason is not none {
+    panic("the clearance isn't as it was saved")
+  }
 
   feed = engineer.get_json<Batch>("/events?after=0")
   if feed.events.size != 5 or feed.next != position { panic("the feed isn't as it was saved") }
+
+  june_4 = runs[3].id
+  if served.accept(engineer, june_4, june_4, "new index") != 200 {
+    panic("an old flag was refused")
+  }
+
+  accepted = Run { id: june_4, status: "accepted", cleared_by: "root", reason: "new index" }
+  if engineer.get_json<Batch>("/events?after={position}").events.map(event => event.run)
+      != [accepted] {
+    panic("the dashboard didn't get just the acceptance")
+  }
+
+  expected = Baseline { runs: 2, median_ms: 84_500, mad_ms: 500 }
+  if engineer.get_json<Job>("/job?name=backup").baseline != expected {
+    panic("the baseline isn't June 4 and the old clearance")
+  }
+
   served.stop(server)
 }

@@ -1,0 +1,168 @@
+// An acceptance at its limit, in races and through crashes. settling.tests has its everyday use.
+import tasks
+import server/scenarios { Reply, TestClient, checkpoint, power_loss, start }
+import ./scenes {
+  accept_flag, clear_flag, configure, confirm_flag, logged_in, new_engineer, new_scheduler, report,
+  report_at, warm_up, with_server,
+}
+
+with scenarios
+
+// Gives backup a flag on each of January 4 to 6.
+fn three_flags(cron: TestClient) -> List<Reply> {
+  warm_up(cron, "backup")
+  [4, 5, 6].map(day => report(cron, "backup", day, 9_000))
+}
+
+// The events since `ready`, as the start and status of each one's run.
+fn events_since(client: TestClient, ready: Reply) -> List<Text> {
+  var events = List<Text>(), position = ready.text_at("next")
+  while position != client.get("/events").text_at("next") {
+    batch = client.get("/events?after={position}")
+    for i in 0..batch.int_at("events.size") {
+      run = "events.{i}.run"
+      events.push("{batch.text_at("{run}.started_at")} {batch.text_at("{run}.status")}")
+    }
+
+    position = batch.text_at("next")
+  }
+
+  events
+}
+
+fn event_for(run: Reply, status: Str) -> Text { "{run.text_at("started_at")} {status}" }
+
+test "an acceptance takes 1,000 open flags, and no more" {
+  set_time_limit(5m)
+  with_server(() => {
+    (cron, root) = (new_scheduler(), logged_in("root"))
+    expect configure(root, "poll", min_history: 1).status() == 200
+    _ = report_at(cron, "poll", "{Moment.epoch()}", 1_000)
+
+    // They're reported latest first, so that their ids aren't in the order of their starts.
+    flags = List
+      .filled_by(1_001, i => {
+        report_at(cron, "poll", "{Moment.epoch() + (1_001 - i) * 1m}", 2_000)
+      })
+      .reversed()
+    expect flags.all(flag => flag.text_at("status") == "flagged")
+
+    ready = root.get("/events")
+    expect accept_flag(root, flags[0], flags[1_000]).status() == 409
+    expect events_since(root, ready).is_empty()
+    expect root.get("/job?name=poll").json_at("baseline_from") == "null"
+
+    expect accept_flag(root, flags[0], flags[999]).status() == 200
+    expect events_since(root, ready) == flags[..1_000].map(flag => event_for(flag, "accepted"))
+    expect root.get("/flags").json_at("flags") == "[{flags[1_000].body}]"
+  })
+}
+
+test "an acceptance needs a reason and a run to go through, even when it's repeated" {
+  with_server(() => {
+    (flags, root) = (three_flags(new_scheduler()), logged_in("root"))
+    id = flags[1].text_at("id")
+    if each(false, true) { expect accept_flag(root, flags[1], flags[1]).status() == 200 }
+    ready = root.get("/events")
+    for reason in ["", "a\nb", "x".repeat(201)] {
+      expect accept_flag(root, flags[1], flags[2], reason).status() == 400
+    }
+
+    for through in ["null", "1", `""`, "\"{"f".repeat(60_000)}\"", flags[0].json_at("id")] {
+      body = "\{\"reason\":\"x\",\"through\":{through}}"
+      expect root.post("/flags/{id}/accept", body).status() == 400
+    }
+
+    expect root.post("/flags/{id}/accept", `{"reason":"x"}`).status() == 400
+    expect root.post("/flags/nothing/accept", `{"reason":"x","through":"nothing"}`).status() == 404
+    expect events_since(root, ready).is_empty()
+  })
+}
+
+test "whatever fails, an acceptance is saved whole or not at all" {
+  with_server(() => {
+    (flags, root) = (three_flags(new_scheduler()), logged_in("root"))
+    ready = root.get("/events")
+    reply = simulate(() => accept_flag(root, flags[0], flags[2]))
+    whole = flags.map(flag => event_for(flag, "accepted"))
+    from = root.get("/job?name=backup").json_at("baseline_from")
+    if from == "null" {
+      expect reply.end is not :status(200)
+      expect events_since(root, ready).is_empty() and root.get("/flags").int_at("flags.size") == 3
+    } else {
+      expect from == flags[0].json_at("started_at") and events_since(root, ready) == whole
+    }
+
+    expect accept_flag(root, flags[0], flags[2]).status() == 200
+    power_loss()
+    start([])
+    expect events_since(root, ready) == whole
+    expect root.get("/job?name=backup").json_at("baseline_from") == flags[0].json_at("started_at")
+  })
+}
+
+test "when engineers settle the same flags at once, each is settled once" {
+  with_server(() => {
+    (cron, ann, root) = (new_scheduler(), new_engineer("ann"), logged_in("root"))
+    flags = three_flags(cron)
+    ready = root.get("/events")
+    replies = simulate(only: [], () => tasks.map_index(5, i => match i {
+      0 => accept_flag(root, flags[0], flags[2])
+      1 => clear_flag(ann, flags[1])
+      2 => confirm_flag(ann, flags[1])
+      3 => accept_flag(ann, flags[2], flags[2], "mine")
+      else => report(cron, "backup", 7, 1_000)
+    }))
+
+    (runs, job) = (root.get("/runs?job=backup"), root.get("/job?name=backup"))
+    middle = runs.text_at("runs.2.status")
+    expect replies.map(reply => reply.status()) == [
+      200,
+      if middle == "cleared" { 200 } else { 409 },
+      if middle == "confirmed" { 200 } else { 409 },
+      200,
+      201,
+    ]
+
+    last = if replies[3].text_at("reason") == "mine" { flags[2] } else { flags[0] }
+    expect job.json_at("baseline_from") == last.json_at("started_at")
+    expect events_since(root, ready).filter(event => not event.ends_with("flagged")).sorted() == [
+      event_for(flags[0], "accepted"),
+      event_for(flags[1], middle),
+      event_for(flags[2], "accepted"),
+    ]
+
+    // The report meets the old baseline, the new one, or one that is still too short.
+    match replies[4].text_at("status") {
+      "normal" => expect replies[4].int_at("baseline.runs") == 3
+        or (replies[4].int_at("baseline.runs") == 4 and middle == "cleared")
+      "flagged" => expect replies[4].json_at("baseline") == `{"runs":3,"median_ms":9000,"mad_ms":0}`
+      else => expect replies[4].text_at("status") == "unscored"
+    }
+  })
+}
+
+// An operator repeats these after restoring a backup.
+test "the log has the ids that a confirmation or an acceptance was given, and never a reason" {
+  with_server(() => {
+    (flags, root) = (three_flags(new_scheduler()), logged_in("root"))
+    ids = flags.map(flag => flag.text_at("id"))
+    (since, reason) = (checkpoint(), "payroll leaked")
+    expect confirm_flag(root, flags[1], reason).status() == 200
+    expect accept_flag(root, flags[0], flags[2], reason).status() == 200
+    expect since.was_logged("flag {ids[1]} confirmed")
+    expect since.was_logged("flag {ids[0]} accepted through {ids[2]}")
+
+    // Repeats and refusals change nothing, so they leave no ids to repeat.
+    later = checkpoint()
+    for flag in flags {
+      for text in [reason, "{reason}\n"] {
+        _ = confirm_flag(root, flag, text)
+        for through in flags { _ = accept_flag(root, flag, through, text) }
+      }
+    }
+
+    expect ids.all(id => later.places_reached(id).is_empty())
+    expect since.places_reached(reason).is_empty()
+  })
+}
