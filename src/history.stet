@@ -3,12 +3,15 @@
 import error
 import server/saved_state { Tx }
 import ./scoring { Millis, Policy, RunCount, Verdict }
-import ./state { Outcome, Reason, Report, Run, Settlement, State }
+import ./state { JobName, Outcome, Reason, Report, Run, Settlement, State }
 
 // The settings of a job that reports a run before anyone has configured it.
 pub const default_policy = Policy { threshold: 5, window: 30, min_history: 10 }
 
 const max_flags_accepted = 1_000
+
+// Where the baseline of a job with no accepted change may reach back to.
+const earliest_moment: Moment = Moment.checked_from_micros(-(1 << 59)) else panic("it's in range")
 
 spec fn is_suspect(run: Run) -> Bool {
   run.verdict is :flagged(_) and run.settlement?.outcome is not some(:cleared | :accepted(_))
@@ -28,8 +31,8 @@ pub fn baseline_runs(state: State, job: Str, limit: RunCount) -> List<Run> {
   claim result.all_distinct(run => run.report.started_at)
 
   claim every run in result { not is_suspect(run) }
-  claim every run in result { not is_before_change(state, run.report) }
   claim every run in result { run.report.job == job }
+  claim every run in result { not is_before_change(state, run.report) }
   claim every run in result {
     any id: Text { state.runs.row(id) == some(run) }
   }
@@ -45,11 +48,7 @@ pub fn baseline_runs(state: State, job: Str, limit: RunCount) -> List<Run> {
     }
   }
 
-  trusted = state.runs.all_by(it => it.trusted).under(job)
-  runs = match state.baseline_from.get(job) {
-    none => trusted.reversed().limit(limit).values()
-    some(from) => trusted.from((job, from)).reversed().limit(limit).values()
-  }
+  runs = trusted_runs(state, job, state.baseline_from.get(job) else earliest_moment, limit)
 
   // The store's claims don't say that a walk by an index gives each row only once.
   for i in 1..runs.size {
@@ -59,6 +58,28 @@ pub fn baseline_runs(state: State, job: Str, limit: RunCount) -> List<Run> {
   }
 
   runs
+}
+
+// This walk has a function of its own because the prover can't follow it inside baseline_runs.
+fn trusted_runs(state: State, job: Str, from: Moment, limit: RunCount) -> List<Run> {
+  claim result.size <= limit
+  claim every run in result {
+    any id: Text { state.runs.row(id) == some(run) }
+  }
+
+  claim every run in result { run.report.job == job }
+  claim every run in result { not is_suspect(run) }
+  claim every run in result { from <= run.report.started_at }
+  claim every id: Text {
+    if state.runs.row(id) is some(run) and run.report.job == job and not result.has(run) {
+      is_suspect(run)
+        or run.report.started_at < from
+        or (result.size == limit
+          and result[result.size - 1].report.started_at >= run.report.started_at)
+    }
+  }
+
+  state.runs.all_by(it => it.trusted).under(job).from((job, from)).reversed().limit(limit).values()
 }
 
 pub fn window(state: State, job: Str, policy: Policy) -> List<Millis> {
@@ -120,28 +141,24 @@ pub fn record(edit state: State, id: Str, report: Report) -> Run {
 
 fn verdict_for(state: State, report: Report, policy: Policy) -> Verdict {
   job = report.job
-  earlier_runs = match state.baseline_from.get(job) {
-    none => run_count(state, job)
-    some(from) if report.started_at < from => return :unscored
-    some(_) => baseline_runs(state, job, policy.min_history).size
+  if state.baseline_from.get(job) is some(from) {
+    if report.started_at < from { return :unscored }
+    if baseline_runs(state, job, policy.min_history).size < policy.min_history { return :unscored }
   }
 
-  scoring.score(report.duration_ms, window(state, job, policy), earlier_runs, policy)
+  scoring.score(report.duration_ms, window(state, job, policy), run_count(state, job), policy)
 }
 
-spec fn policy_of(state: State, job: Str) -> Policy { state.jobs.row(job) else default_policy }
+spec fn policy_of(state: State, job: JobName) -> Policy { state.jobs.row(job) else default_policy }
 
 pub spec fn verdict_due(state: State, report: Report) -> Verdict {
   if is_before_change(state, report) { return :unscored }
   policy = policy_of(state, report.job)
+  is_relearning = state.baseline_from.row(report.job) is not none
+    and baseline_runs(state, report.job, policy.min_history).size < policy.min_history
+  if is_relearning { return :unscored }
   durations = baseline_runs(state, report.job, policy.window).map(run => run.report.duration_ms)
-  earlier_runs = if state.baseline_from.row(report.job) is none {
-    run_count(state, report.job)
-  } else {
-    baseline_runs(state, report.job, policy.min_history).size
-  }
-
-  scoring.score(report.duration_ms, durations, earlier_runs, policy)
+  scoring.score(report.duration_ms, durations, run_count(state, report.job), policy)
 }
 
 // Clears or confirms a flag. If it's already been settled that way, the first settlement stands.
@@ -175,6 +192,39 @@ pub fn settle(edit state: State, id: Str, settlement: Settlement) -> Run {
 // `through`, and leaves its earlier runs out of its baseline. If the flag has already been
 // accepted, nothing changes.
 pub fn accept(edit state: State, edit tx: Tx, id: Str, through: Str, reason: Reason) -> Run {
+  spec before = old state
+  claim if fails { identical(state, before) }
+  claim identical(state.jobs, before.jobs)
+  claim succeeds == can_accept(before, id, through)
+  claim if succeeds { state.runs.row(id) == some(result) and is_accepted(result) }
+  claim if before.runs.row(id) is some(was) and not is_open(was) { identical(state, before) }
+
+  // Each open flag in the range is accepted, and no other run changes.
+  claim if succeeds
+      and before.runs.row(id) is some(first)
+      and before.runs.row(through) is some(last)
+      and is_open(first) {
+    every other: Text {
+      if is_open_between(
+        before, other, first.report.job, first.report.started_at, last.report.started_at,
+      ) {
+        is_accepted_as(before, state, other, (old tx).user_id, reason)
+      } else {
+        state.runs.row(other) == before.runs.row(other)
+      }
+    }
+  }
+
+  // The job's baseline starts at this run, unless it already started later. No other job's moves.
+  claim if succeeds and before.runs.row(id) is some(first) and is_open(first) {
+    state.baseline_from.differs_only_at(before.baseline_from, first.report.job)
+      and state.baseline_from.row(first.report.job) is some(from)
+      and from >= first.report.started_at
+      and (from == first.report.started_at
+        or before.baseline_from.row(first.report.job) == some(from))
+      and (before.baseline_from.row(first.report.job) else from) <= from
+  }
+
   first = error.found(state.runs.get(id))
   Report { job, started_at: start, .. } = first.report
   end = end_of_range(state, first.report, through)
@@ -186,13 +236,75 @@ pub fn accept(edit state: State, edit tx: Tx, id: Str, through: Str, reason: Rea
     fail error.conflict("that range has more than 1,000 open flags", code: "too_many_flags")
   }
 
-  for flag in flags {
+  accept_each(edit state, edit tx, flags, reason)
+  state.baseline_from.put(job, max(start, state.baseline_from.get(job) else start))
+  state.runs.get(id) else panic("no run is ever removed")
+}
+
+fn accept_each(edit state: State, edit tx: Tx, flags: [Text], reason: Reason) {
+  proved require every id in flags { state.runs.row(id) is some(run) and is_open(run) }
+
+  claim identical(state, State { ..old state, runs: state.runs })
+  claim tx.user_id == (old tx).user_id
+  claim if not flags.is_empty() { tx.members.get(tx.user_id) is not none }
+  claim every id: Text {
+    if flags.has(id) {
+      is_accepted_as(old state, state, id, tx.user_id, reason)
+    } else {
+      state.runs.row(id) == (old state).runs.row(id)
+    }
+  }
+
+  for at, flag in flags {
+    invariant tx.user_id == (old tx).user_id
+    invariant every id: Text {
+      if flags[..at].has(id) {
+        is_accepted_as(old state, state, id, tx.user_id, reason)
+      } else {
+        state.runs.row(id) == (old state).runs.row(id)
+      }
+    }
+
     settlement = Settlement.by_caller(edit tx, :accepted(reason))
     _ = state.runs.update(flag, run => run.settlement = settlement)
   }
+}
 
-  state.baseline_from.put(job, max(start, state.baseline_from.get(job) else start))
-  state.runs.get(id) else panic("no run is ever removed")
+spec fn is_open(run: Run) -> Bool { run.verdict is :flagged(_) and run.settlement is none }
+
+spec fn is_accepted(run: Run) -> Bool { run.settlement?.outcome is some(:accepted(_)) }
+
+spec fn is_open_between(state: State, id: Text, job: Str, start: Moment, end: Moment) -> Bool {
+  state.runs.row(id) is some(run)
+    and is_open(run)
+    and run.report.job == job
+    and start <= run.report.started_at <= end
+}
+
+spec fn is_accepted_as(
+  before: State,
+  after: State,
+  id: Text,
+  engineer_id: Str,
+  reason: Reason,
+) -> Bool {
+  before.runs.row(id) is some(was)
+    and after.runs.row(id) is some(run)
+    and run.report == was.report
+    and run.verdict == was.verdict
+    and run.settlement is some(settlement)
+    and settlement.engineer_id == engineer_id
+    and settlement.outcome == :accepted(reason)
+}
+
+spec fn can_accept(state: State, id: Text, through: Text) -> Bool {
+  first = state.runs.row(id) else return false
+  last = state.runs.row(through) else return false
+  Report { job, started_at: start, .. } = first.report
+  if last.report.job != job or last.report.started_at < start { return false }
+  is_accepted(first)
+    or (is_open(first)
+      and open_flags_between(state, job, start, last.report.started_at).size <= 1_000)
 }
 
 fn end_of_range(state: State, first: Report, through: Str) -> Moment {
@@ -207,6 +319,18 @@ fn end_of_range(state: State, first: Report, through: Str) -> Moment {
 
 // Their ids, oldest start first. It stops at one more than can be accepted.
 fn open_flags_between(state: State, job: Str, start: Moment, end: Moment) -> List<Text> {
+  claim every id in result { state.runs.row(id) is some(run) and is_open(run) }
+  claim every id in result { state.runs.row(id) is some(run) and run.report.job == job }
+  claim every id in result {
+    state.runs.row(id) is some(run) and start <= run.report.started_at <= end
+  }
+
+  claim if result.size <= max_flags_accepted {
+    every id: Text {
+      if is_open_between(state, id, job, start, end) { result.has(id) }
+    }
+  }
+
   open = state.runs.all_by(it => it.open_by_job)
   open.from((job, start)).through((job, end)).limit(max_flags_accepted + 1).keys()
 }

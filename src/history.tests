@@ -34,6 +34,13 @@ test "the window holds the latest starts, in whatever order they're reported" {
   expect window(state, "backup", strict) == [105, 104, 103]
 }
 
+test "a job with no accepted change has its oldest runs in its window" {
+  var state = with_policy(strict)
+  for year in [-1, 0, 1852] { _ = add(edit state, "backup", (year - 1970) * 525_960, 100) }
+
+  expect window(state, "backup", strict) == [100, 100, 100]
+}
+
 test "a new job gets the defaults, and doesn't share the history of one with a similar name" {
   var state = State {}
   for minute in 0..10 {
