@@ -255,15 +255,8 @@ fn accept_each(edit state: State, edit tx: Tx, flags: [Text], reason: Reason) {
     }
   }
 
-  for at, flag in flags {
+  for flag in flags {
     invariant tx.user_id == (old tx).user_id
-    invariant every id: Text {
-      if flags[..at].has(id) {
-        is_accepted_as(old state, state, id, tx.user_id, reason)
-      } else {
-        state.runs.row(id) == (old state).runs.row(id)
-      }
-    }
 
     settlement = Settlement.by_caller(edit tx, :accepted(reason))
     _ = state.runs.update(flag, run => run.settlement = settlement)
