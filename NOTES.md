@@ -26,8 +26,8 @@ None.
 
 ## Other rules
 
-- A run is known by its job and start time. The same report again gets 200 and the saved run, and
-  one with another duration gets 409.
+- A run is known by its job and start time. The same report again gets 200 and the saved run, with
+  any reason that it has. One with another duration gets 409.
 - A report is refused if its start is more than a day in the future or before the year 0 in UTC, or
   its duration isn't 0 to 10^12 ms. A start is cut to whole microseconds.
 - A job's name is 1 to 200 bytes of printable text, and is compared exactly. A job is created by its

@@ -5,7 +5,7 @@ An HTTP service that flags batch job runs which took far longer, or far shorter,
 Schedulers report each finished run. The service compares its duration with the job's *baseline*:
 the median and the median absolute deviation (MAD) of the job's recent unflagged runs. A run that's
 more than `threshold` MADs from the median is flagged, and stays out of the baseline unless an
-engineer clears it. So a burst of slow runs can't make itself look normal.
+engineer clears or accepts it. So a burst of slow runs can't make itself look normal.
 
 ## Running it
 
@@ -14,7 +14,7 @@ engineer clears it. So a burst of slow runs can't make itself look normal.
 
 That creates the first admin, listens on 127.0.0.1:8080 and keeps its data in data/. Set `HOST`,
 `PORT` and `DATA` to change those, and `HOSTS` to the names that it's reached by. Every run is also
-kept in memory, at about 300 to 700 bytes each, and `STET_MEMORY=2G` sets the limit for that.
+kept in memory, at about 300 to 800 bytes each, and `STET_MEMORY=2G` sets the limit for that.
 
 In another shell, log in, make a key for a scheduler, and report three usual runs and a slow one:
 
@@ -35,6 +35,31 @@ In another shell, log in, make a key for a scheduler, and report three usual run
     engineer $url/flags
     engineer -X POST $url/flags/$id/clear
     engineer "$url/flags.csv?from=2027-01-04&to=2027-01-10"
+
+## Settling a flag
+
+A flag is settled once, in one of three ways, and that can't be undone.
+
+| If the run was | Then | Its status becomes | Later baselines |
+|-|-|-|-|
+| A false alarm, and the job is as it was | Clear it | `cleared` | May have it |
+| A real incident, such as a full disk | Confirm it, with a reason | `confirmed` | Never have it |
+| The first since the job changed for good | Accept it, with a reason | `accepted` | Start from it |
+
+An acceptance also names the last run that you've looked at, as `through`, and accepts every open flag
+of that job from the first run to that one, up to 1,000. So confirm any incident among them first. The
+job's `baseline_from` becomes the first run's start, unless it's already later.
+
+**After an acceptance, a job may go unscored for some runs.** That lasts until it has its minimum
+history from `baseline_from` on, not counting open or confirmed flags. Nothing is flagged meanwhile,
+and those runs enter the baseline however slow they are, so look them over in `GET /runs`. A late
+report that started before `baseline_from` is unscored too.
+
+The log has a line for each clearance, confirmation and acceptance, with its ids but not its reason.
+After restoring a backup, repeat them in the log's order.
+
+Data from earlier releases opens as it is. To go back to a release that could only clear flags,
+restore a backup. Don't force it to open newer data, since it would take confirmed runs for cleared.
 
 ## Two limits
 
@@ -67,9 +92,11 @@ Bodies are JSON. Send a session's token or a scheduler's key as `Authorization: 
 | Scheduler | `POST /runs` | Scores and saves `{job, started_at, duration_ms}`, and returns the run |
 | Engineer | `GET /flags` | Lists open flags, latest start first. Add `?include_cleared=true` for all |
 | Engineer | `POST /flags/:id/clear` | Clears a false alarm, so that the run can count in the baseline |
-| Engineer | `GET /events?after=…` | Waits for new flags and clearances |
+| Engineer | `POST /flags/:id/confirm` | Confirms a real incident, with `{reason}` |
+| Engineer | `POST /flags/:id/accept` | Accepts a lasting change at this run, with `{reason, through}` |
+| Engineer | `GET /events?after=…` | Waits for runs to be flagged or settled |
 | Engineer | `GET /flags.csv?from=…&to=…` | Downloads the flags of the runs that started on those days |
-| Engineer | `GET /jobs`, `GET /job?name=…` | Shows jobs, with their settings and current baselines |
+| Engineer | `GET /jobs`, `GET /job?name=…` | Shows jobs, with their settings, current baselines and `baseline_from` |
 | Engineer | `PUT /job?name=…` | Sets `{threshold, window, min_history}`, which start as 5, 30 and 10 |
 | Engineer | `GET /runs?job=…` | Lists a job's runs, latest start first |
 | Engineer | `POST /password`, `POST /logout` | Changes `{password, new_password}`, or ends the session |
@@ -77,15 +104,17 @@ Bodies are JSON. Send a session's token or a scheduler's key as `Authorization: 
 | Admin | `POST /keys`, `GET /keys`, `DELETE /keys/:id` | Makes `{label, password}`, lists or revokes schedulers' keys |
 | Anyone | `POST /login`, `GET /healthz` | Returns a token for `{name, password}`, or checks the server |
 
-A run's `status` is `unscored` (its job had too little history), `normal`, `flagged` or `cleared`. A
-scored run also has the `baseline` and `threshold` that it was judged by, and `mads_from_median`.
+A run's `status` is `unscored`, `normal`, `flagged`, `cleared`, `confirmed` or `accepted`. A scored
+run also has the `baseline` and `threshold` that it was judged by, and `mads_from_median`. A cleared or
+accepted one has `cleared_by` and `cleared_at`, and a confirmed one has `confirmed_by` and
+`confirmed_at`. A confirmed or accepted one has its `reason`, of 1 to 200 bytes of printable text.
 
 Lists of flags, jobs and runs come in pages of `limit` (50, or up to 200). Pass a page's `next` as
 `cursor` to get the following one.
 
 A dashboard gets its starting position from `GET /events`, and then reads `/flags`. From then on it
 asks for `/events?after=NEXT`, with the `next` of the last reply. That's a long poll: it answers the
-moment a run is flagged or cleared, or with no events after 25 seconds. Each event carries the run
+moment a run is flagged or settled, or with no events after 25 seconds. Each event carries the run
 with its new status, and a dashboard that was away is sent what it missed, 100 events at a time.
 
 ## What's proved, and what's tested
@@ -99,54 +128,66 @@ stop short of HTTP: reading a request, knowing its caller, and writing JSON or C
 - A scored run is flagged exactly when it's more than the threshold from the median. When the MAD
   is zero, that's any run which differs from the median.
 - A run goes unscored exactly when its job has fewer saved runs than the minimum history, or its
-  baseline is empty.
-- A baseline has only that job's saved runs, no more than the window, and none with an uncleared
-  flag. It leaves out no other run, unless the window is full of ones that started no earlier.
+  baseline is empty. After an accepted change, it also does if it started before `baseline_from`, or
+  if fewer runs than the minimum history could be in the baseline, whatever the window.
+- A baseline has only that job's saved runs, and no more than the window. It has none with an open or
+  confirmed flag, and none that started before `baseline_from`. It leaves out no other run, unless
+  the window is full of ones that started no earlier.
 
 **Proved of every route,** including any that's added later:
 - A new run is saved with the verdict that it's due by those rules, from the runs and settings as
   they were just before that change. This isn't checked again at run time.
 - A new run starts on a day that a spreadsheet can be asked for.
 - No saved run is removed, or has its report or verdict changed.
-- A clearance is saved only on an open flag, under the id of a caller who has an engineer's account,
-  and is never changed.
+- Only an open flag is settled, under the id of a caller who has an engineer's account, and how it
+  was settled never changes.
+- A job's `baseline_from` is only moved by an engineer, and never goes back or is removed.
 
 **Proved of the functions that today's routes call:**
 - A repeated report finds the saved run that has its job and start time.
 - Recording a run changes no other run and no settings, except that a new job gets the defaults.
-- Any flag can be cleared, and nothing else can. Clearing changes only that run's clearance, and
-  the first one stands.
+- Any open flag can be cleared or confirmed, which changes only that run. Settling a flag the same
+  way again leaves it as it was. Settling it another way is refused, as is a run that wasn't flagged.
+- An acceptance gives its reason to every open flag of the job from its run's start to `through`'s,
+  and changes no other run and no settings. It moves that job's `baseline_from` to its run's start,
+  unless that's already later, and moves no other job's. A refusal or a repeat changes nothing.
+- An open flag's acceptance is refused only for a bad `through`, or for finding over 1,000 flags. That
+  it counts each of them once is only tested.
 - A run is shown with its own report, status, baseline, threshold, distance from the median and
-  clearance.
+  reason, and with who settled it and when.
 - The role that's worked out for a new admin is higher than that of every account it's given.
   Giving it all the accounts, and refusing a removal by anyone who isn't higher, are only tested.
-- A spreadsheet, across all of its pieces, has rows only for flagged or cleared runs that started on
+- A spreadsheet, across all of its pieces, has rows only for flags, open or settled, that started on
   its days. One that's finished has a row for every such flag that was there each time it read the
   store, which is all that were saved before it began. That holds whatever is saved meanwhile. Each
   piece's rows come after those of the piece before, so no flag is in two, and each piece's text is
   sent. That a download finishes, that its cells are right and that a run's id is never empty are
   only tested.
-- A batch of the feed has every saved flag and clearance from the client's position up to its
+- A batch of the feed has every saved flag and settlement from the client's position up to its
   `next`, and no event whose id is outside that range. The id of a saved event is never refused as
   a position. That `next` moves on, that each event has the right contents, that events come once
   and in order, and that a waiting client is woken are only tested.
 
 **Checked at run time:** on every call, that no run is in a baseline twice, and that the flags within
 one piece of a spreadsheet come once each and in order. At every change, that a job has one run for
-each start time, that only an engineer chooses a job's settings, and that a new flag or clearance
+each start time, that only an engineer chooses a job's settings, and that a new flag or settlement
 sorts after all the earlier ones, so that it can't land behind a dashboard's position.
 
 **Only tested:**
 - Who may call each route, and that only an admin can tell that a key was made.
 - That an admin can remove just the earlier admins, and that a removed one can do nothing more, even
   in a request that's under way or after a restart.
-- That no route logs a key, a token or a password.
+- That no route logs a key, a token or a password, and that a reason isn't logged.
 - That each route passes on what it was sent, and that the lists and their pages are right. All of
   the replies about jobs and runs, the feed and the spreadsheet are compared with a plain model on
   generated histories (src/replies.tests).
 - That an acknowledged run survives crashes, disk faults, retries and simultaneous reports.
-- That the built server takes the largest window, exports 270,000 flags in a sheet of over 128 MiB,
-  and still exports when it's short of memory or other downloads have stalled (test/).
+- That an acceptance is saved whole or not at all through crashes and disk faults, and that its events
+  come oldest start first.
+- That data from before flags could be confirmed or accepted still opens (test/upgrade.stet).
+- That the built server takes the largest window and the largest acceptance, exports 270,000 flags in
+  a sheet of over 128 MiB, and still exports when it's short of memory or other downloads have
+  stalled (test/).
 
 The gate leaves out slow/heavy_reads.stet, which fills a server and then makes the costliest request
 to each route that reads runs. To run it:
