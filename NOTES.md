@@ -2,7 +2,11 @@
 
 ## Open questions about the spec
 
-None.
+- **Should a tolerance also apply when the MAD is zero?** Today it doesn't. SPEC.md and rule 3 say
+  that any run which differs from the median is then flagged, and the tolerance was only asked for
+  where `mads_from_median` is over the threshold, which it can't be when it's null. So a job whose
+  runs mostly take exactly the same time, as when its scheduler counts whole seconds, is still flagged
+  for 1 ms, whatever its tolerance. To quiet those too, that sentence of SPEC.md has to change.
 
 ## Rules that must always hold
 
@@ -10,8 +14,9 @@ None.
    it. A confirmed run never is.
 2. The median is exact, in whole milliseconds. For an odd-length window it's one of the window's
    values.
-3. A scored run is flagged exactly when it's further from the median than the job's threshold allows.
-   When the MAD is zero, a run equal to the median is never flagged, and any other run is.
+3. When the MAD isn't zero, a scored run is flagged exactly when it's further from the median than
+   both the job's threshold and its tolerance allow. When the MAD is zero, a run equal to the median
+   is never flagged, and any other run is, whatever the tolerance.
 4. A job with fewer runs than its minimum history is never flagged.
 5. A run that was acknowledged is never lost, counted twice or rewritten.
 6. Only a signed-in engineer can settle a flag, which is to clear, confirm or accept it, and only
@@ -23,6 +28,7 @@ None.
 11. Once a change is accepted, no new run of that job is scored against a run that started before the
     change.
 12. An acceptance is saved whole or not at all, even across a crash.
+13. A job whose tolerance is 0 is scored by its threshold alone.
 
 ## Other rules
 
@@ -34,9 +40,16 @@ None.
   first report or its first settings.
 - A threshold is 0.01 to 1,000,000, with two decimal places. A window and a minimum history are each
   1 to 1,000 runs, and neither limits the other.
+- A tolerance is a whole number from 0 to 10^12 ms, and starts as 0. Settings that leave it out, or
+  give null, keep the one that the job has. Any other value gets 400, and changes no setting.
 - The threshold counts median absolute deviations (MADs), which aren't scaled by 1.4826. A run is
-  flagged when its distance from the median, in either direction, is more than threshold × MAD. A
-  run exactly on the limit isn't flagged.
+  past it when its distance from the median, in either direction, is more than threshold × MAD. The
+  tolerance is compared with that same distance, and the two limits aren't added. A run exactly on a
+  limit isn't past it.
+- A run that only its tolerance kept from being flagged is `normal` like any other, and enters the
+  baseline. Its `mads_from_median` is still over its threshold.
+- A scored run keeps the `tolerance_ms` that it was judged by, even if its MAD was zero. That's null
+  for an unscored run, and isn't in the sheet. Jobs and scored runs from before tolerances have 0.
 - The median of an even-length window is the midpoint of the two middle values, with a half rounded
   up. The MAD is rounded the same way.
 - A job's recent runs are those with the latest start times, whatever order they were reported in.
