@@ -5,7 +5,7 @@ import json { Json }
 import server/http { Request, Response, SignedIn }
 import server/verbs { Verbs }
 import ./history
-import ./scoring { Baseline, Policy }
+import ./scoring { Baseline, Millis, Policy, RunCount, Threshold }
 import ./state { database, JobName, State }
 import ./views { PageSize, RunView }
 
@@ -14,8 +14,6 @@ pub fn add_routes(edit router: http.Router<Text>) {
   router.with(http.Options { cpu: 10s }, group => group.read("GET /jobs", list))
   router.read("GET /job", show)
   router.read("GET /runs", list_runs)
-
-  // allow(mass-assignment): an engineer is meant to set every field of a Policy.
   router.write("PUT /job", set_policy)
 }
 
@@ -75,9 +73,27 @@ fn list_runs(_: SignedIn<Text>, request: Request, wanted: WantedRuns) -> RunPage
   })
 }
 
+// Scripts from before there were tolerances leave that out, and mustn't undo it.
+data Settings is Json {
+  threshold: Threshold,
+  window: RunCount,
+  min_history: RunCount,
+  tolerance_ms: Millis?,
+}
+
+fn Settings.applied_to(self, current: Policy) -> Policy {
+  Policy {
+    threshold: @threshold,
+    window: @window,
+    min_history: @min_history,
+    tolerance_ms: @tolerance_ms else current.tolerance_ms,
+  }
+}
+
 // A job can be configured before its first run. New settings only apply to later reports.
-fn set_policy(caller: SignedIn<Text>, request: Request, job: Named, policy: Policy) -> Response {
+fn set_policy(caller: SignedIn<Text>, request: Request, job: Named, sent: Settings) -> Response {
   database.write(request, caller, (state, _) => {
+    policy = sent.applied_to(state.jobs.get(job.name) else history.default_policy)
     state.jobs.put(job.name, policy)
     http.json_of(200, JobView.of(state, job.name, policy))
   })

@@ -1,3 +1,4 @@
+import tasks
 import server/scenarios { anonymous }
 import ./scenes { configure, logged_in, new_scheduler, report, warm_up, with_server }
 
@@ -8,7 +9,8 @@ test "an engineer can configure a job, and a stranger can't" {
     expect configure(anonymous(), "backup").status() == 401
     saved = configure(logged_in("root"), "etl/daily orders", threshold: "3.5", window: 7)
     expect saved.text_at("name") == "etl/daily orders"
-    expect saved.json_at("settings") == `{"threshold":3.50,"window":7,"min_history":3}`
+    expect saved.json_at("settings")
+      == `{"threshold":3.50,"window":7,"min_history":3,"tolerance_ms":0}`
   })
 }
 
@@ -26,6 +28,49 @@ test "settings that are out of range are refused" {
 
     expect configure(root, "x".repeat(201)).status() == 400
     expect configure(root, "x".repeat(200), "1000000", 1_000, 1_000).status() == 200
+  })
+}
+
+test "a job keeps its own tolerance if new settings leave it out or give null" {
+  with_server(() => {
+    root = logged_in("root")
+    expect configure(root, "backup", tolerance_ms: "2000").int_at("settings.tolerance_ms") == 2_000
+    tolerance_ms: Str? = each(none, some("null"))
+    expect configure(root, "etl", tolerance_ms: tolerance_ms).int_at("settings.tolerance_ms") == 0
+    expect configure(root, "backup", "2", 7, 4, tolerance_ms).json_at("settings")
+      == `{"threshold":2.00,"window":7,"min_history":4,"tolerance_ms":2000}`
+    expect root.get("/jobs").int_at("jobs.0.settings.tolerance_ms") == 2_000
+  })
+}
+
+test "a tolerance that isn't a whole number from 0 to 10^12 is refused, and changes nothing" {
+  with_server(() => {
+    root = logged_in("root")
+    largest = configure(root, "backup", tolerance_ms: "1000000000000")
+    expect largest.int_at("settings.tolerance_ms") == 1_000_000_000_000
+    for bad in ["-1", "1.5", "1000000000001", "18446744073709551616", `"5"`, `""`, "true", "[]"] {
+      for job in ["backup", "etl"] {
+        expect configure(root, job, window: 7, tolerance_ms: bad).status() == 400
+      }
+    }
+
+    // The other three settings are still needed.
+    expect root.put("/job?name=backup", `{"tolerance_ms":5}`).status() == 400
+    expect root.get("/job?name=backup").body == largest.body
+    expect root.get("/job?name=etl").status() == 404
+  })
+}
+
+test "settings with no tolerance don't undo one that's sent at the same time" {
+  with_server(() => {
+    root = logged_in("root")
+    tolerances: List<Str?> = [none, "2000", none]
+    replies = simulate(only: [], () => {
+      tasks.map_index(3, i => configure(root, "backup", tolerance_ms: tolerances[i]))
+    })
+
+    expect replies.all(reply => reply.status() == 200)
+    expect root.get("/job?name=backup").int_at("settings.tolerance_ms") == 2_000
   })
 }
 
@@ -56,7 +101,8 @@ test "jobs are listed by name, whether they were configured or reported" {
     first = root.get("/jobs?limit=1")
     expect first.text_at("jobs.0.name") == "backup" and first.json_at("jobs.0.baseline") == "null"
     second = root.get("/jobs?cursor={first.text_at("next")}")
-    expect second.json_at("jobs.0.settings") == `{"threshold":5.00,"window":30,"min_history":10}`
+    expect second.json_at("jobs.0.settings")
+      == `{"threshold":5.00,"window":30,"min_history":10,"tolerance_ms":0}`
   })
 }
 

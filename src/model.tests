@@ -5,7 +5,13 @@ import json { Json }
 pub type Hundredths = Decimal(2)
 pub type Status = unscored | normal | flagged | cleared | confirmed | accepted
 
-pub data Settings { threshold: Hundredths = 5, window: Int = 30, min_history: Int = 10 }
+pub data Settings {
+  threshold: Hundredths = 5,
+  window: Int = 30,
+  min_history: Int = 10,
+  tolerance_ms: Int = 0,
+}
+
 pub Settings is Json
 
 // Tests choose a threshold in halves of a MAD, so that runs often land exactly on it.

@@ -21,10 +21,12 @@ pub fn configure(
   threshold: Str = "5",
   window: Int = 30,
   min_history: Int = 3,
+  tolerance_ms: Str? = none,
 ) -> Reply {
+  tolerance = if tolerance_ms is some(value) { ",\"tolerance_ms\":{value}" } else { "" }
   client.put(
     "/job?name={job.percent_encode()}",
-    "\{\"threshold\":{threshold},\"window\":{window},\"min_history\":{min_history}}",
+    "\{\"threshold\":{threshold},\"window\":{window},\"min_history\":{min_history}{tolerance}}",
   )
 }
 

@@ -9,12 +9,19 @@ pub type Threshold = Mads where 0 < it <= 1_000_000
 
 pub type RunCount = Int where 1 <= it <= 1_000
 
-// A job's settings. `window` is the most runs that its baseline holds.
-pub data Policy { threshold: Threshold, window: RunCount, min_history: RunCount }
-pub Policy is Json
-
 // Up to about 31 years.
 pub type Millis = Int where 0 <= it <= 1_000_000_000_000
+
+// A job's settings. `window` is the most runs that its baseline holds, and `tolerance_ms` is the
+// largest difference from the median that's too small to matter.
+pub data Policy {
+  threshold: Threshold,
+  window: RunCount,
+  min_history: RunCount,
+  tolerance_ms: Millis = 0,
+}
+
+pub Policy is Json
 
 // For an even count, this is the midpoint of the two middle values, with a half rounded up. If it
 // were rounded down, a MAD of half a millisecond would become zero.

@@ -103,6 +103,8 @@ test "a caller who has no account can only give a new job the default settings" 
   rule = "only an engineer chooses a job's settings"
   expect broken_by(state => state.jobs.put("etl", history.default_policy)) == ""
   expect broken_by(state => state.jobs.put("etl", lax)) == rule
+  tolerant = Policy { ..history.default_policy, tolerance_ms: 1 }
+  expect broken_by(state => state.jobs.put("etl", tolerant)) == rule
   expect broken_by(state => state.jobs.put("backup", history.default_policy)) == rule
   expect broken_by(state => state.jobs.remove("backup")) == rule
 }
