@@ -40,6 +40,7 @@ pub data Run {
   status: Status = :unscored,
   baseline: Baseline? = none,
   threshold: Hundredths? = none,
+  tolerance_ms: Int? = none,
   mads_from_median: Hundredths? = none,
   cleared_by: Text? = none,
   cleared_at: Moment? = none,
@@ -113,12 +114,14 @@ pub fn Model.report(edit self, take run: Run) -> Run {
     var is_odd = off_by != 0
     if usual.mad_ms != 0 {
       is_odd = 100 * off_by > job.settings.threshold.units * usual.mad_ms
+      if off_by <= job.settings.tolerance_ms { is_odd = false }
       run.mads_from_median = Hundredths.units((100 * off_by + usual.mad_ms - 1) / usual.mad_ms)
     }
 
     run.status = if is_odd { :flagged } else { :normal }
     run.baseline = usual
     run.threshold = job.settings.threshold
+    run.tolerance_ms = job.settings.tolerance_ms
   }
 
   @settings[run.job] = job.settings

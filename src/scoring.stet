@@ -77,7 +77,7 @@ fn distance(a: Millis, b: Millis) -> Millis {
 
 // What a run was compared with. It's saved with the run, so a flag can still be explained after the
 // baseline or the settings have changed.
-pub data Comparison { baseline: Baseline, threshold: Threshold }
+pub data Comparison { baseline: Baseline, threshold: Threshold, tolerance_ms: Millis = 0 }
 
 pub type Verdict = unscored | normal(Comparison) | flagged(Comparison)
 
@@ -92,13 +92,22 @@ pub fn Verdict.comparison(self) -> Comparison? {
 pub fn score(duration: Millis, window: [Millis], earlier_runs: Size, policy: Policy) -> Verdict {
   claim (result is :unscored) == (earlier_runs < policy.min_history or window.is_empty())
   claim if result is :normal(used) | :flagged(used) {
-    used.baseline.describes(window) and used.threshold == policy.threshold
+    used.baseline.describes(window)
+      and used.threshold == policy.threshold
+      and used.tolerance_ms == policy.tolerance_ms
   }
 
-  claim if result is :normal(used) | :flagged(used) {
+  claim if result is :normal(used) | :flagged(used) and used.baseline.mad_ms != 0 {
+    (result is :flagged(_))
+      == (is_past_threshold(duration, used.baseline, policy.threshold)
+        and (duration - used.baseline.median_ms).abs() > policy.tolerance_ms)
+  }
+
+  claim if result is :normal(used) | :flagged(used) and policy.tolerance_ms == 0 {
     (result is :flagged(_)) == is_past_threshold(duration, used.baseline, policy.threshold)
   }
 
+  // The tolerance has no say when the MAD is zero (NOTES.md, rule 3).
   claim if result is :normal(used) | :flagged(used) and used.baseline.mad_ms == 0 {
     (result is :flagged(_)) == (duration != used.baseline.median_ms)
   }
@@ -111,9 +120,10 @@ pub fn score(duration: Millis, window: [Millis], earlier_runs: Size, policy: Pol
 
   if earlier_runs < policy.min_history { return :unscored }
   baseline = Baseline.of(window) else return :unscored
-  used = Comparison { baseline, threshold: policy.threshold }
+  used = Comparison { baseline, threshold: policy.threshold, tolerance_ms: policy.tolerance_ms }
   is_anomaly = match baseline.mads_from_median(duration) {
-    some(mads) => mads > policy.threshold
+    some(mads) =>
+      mads > policy.threshold and distance(duration, baseline.median_ms) > policy.tolerance_ms
     none => duration != baseline.median_ms
   }
 

@@ -21,8 +21,14 @@ test "the MAD is zero exactly when most of the window equals the median" (
   expect (baseline.mad_ms == 0) == (2 * at_median > window.size)
 }
 
-fn verdict_of(duration: Millis, window: [Millis], threshold: Threshold = 3) -> Verdict {
-  score(duration, window, window.size, Policy { threshold, window: 30, min_history: 3 })
+fn verdict_of(
+  duration: Millis,
+  window: [Millis],
+  threshold: Threshold = 3,
+  tolerance_ms: Millis = 0,
+) -> Verdict {
+  policy = Policy { threshold, window: 30, min_history: 3, tolerance_ms }
+  score(duration, window, window.size, policy)
 }
 
 test "a run is flagged once it's past the threshold, on either side" {
@@ -37,6 +43,24 @@ test "with a MAD of zero, only the median is normal, whatever the threshold" {
   expect verdict_of(60, [60, 60, 61], threshold: 0.01) is :normal(_)
   expect verdict_of(each(59, 61), [60, 60, 61], threshold: 1_000_000) is :flagged(_)
 }
+
+test "a run has to be past both the threshold and the tolerance, which aren't added" {
+  window: List<Millis> = [990, 1_000, 1_010]  // The threshold allows 30 ms.
+  expect verdict_of(each(950, 1_050), window, tolerance_ms: 50) is :normal(_)
+  expect verdict_of(each(949, 1_051), window, tolerance_ms: 50) is :flagged(_)
+  expect verdict_of(each(970, 1_030), window, tolerance_ms: each(20, 30)) is :normal(_)
+  expect verdict_of(each(969, 1_031), window, tolerance_ms: each(20, 30)) is :flagged(_)
+}
+
+test "with a MAD of zero, only the median is normal, whatever the tolerance" {
+  tolerance_ms = each(1, 1_000_000_000_000)
+  expect verdict_of(60, [60, 60, 61], tolerance_ms: tolerance_ms) is :normal(_)
+  expect verdict_of(each(59, 61), [60, 60, 61], tolerance_ms: tolerance_ms) is :flagged(_)
+}
+
+expect verdict_of(1_000_000_000_000, [0, 1], tolerance_ms: 1_000_000_000_000) is :unscored
+expect verdict_of(1_000_000_000_000, [0, 1, 2], tolerance_ms: 999_999_999_999) is :normal(_)
+expect verdict_of(1_000_000_000_000, [0, 1, 2], tolerance_ms: 999_999_999_998) is :flagged(_)
 
 expect verdict_of(1_000_000, [60, 60]) is :unscored
 expect verdict_of(1_000_000, [60, 60, 60]) is :flagged(_)

@@ -36,6 +36,7 @@ pub data RunView {
   status: Status,
   baseline: Baseline?,
   threshold: Threshold?,
+  tolerance_ms: Millis?,
   mads_from_median: Mads?,
   cleared_by: Text?,
   cleared_at: Moment?,
@@ -69,12 +70,16 @@ pub fn RunView.of(id: Str, run: Run) -> RunView {
   }
 
   claim if run.verdict is :unscored {
-    result.baseline is none and result.threshold is none and result.mads_from_median is none
+    result.baseline is none
+      and result.threshold is none
+      and result.tolerance_ms is none
+      and result.mads_from_median is none
   }
 
   claim if run.verdict is :normal(used) | :flagged(used) {
     result.baseline == some(used.baseline)
       and result.threshold == some(used.threshold)
+      and result.tolerance_ms == some(used.tolerance_ms)
       and result.mads_from_median == used.baseline.mads_from_median(run.report.duration_ms)
   }
 
@@ -89,6 +94,7 @@ pub fn RunView.of(id: Str, run: Run) -> RunView {
     status,
     baseline: used?.baseline,
     threshold: used?.threshold,
+    tolerance_ms: used?.tolerance_ms,
     mads_from_median: used?.baseline.mads_from_median(run.report.duration_ms),
     cleared_by: clearance?.engineer_name,
     cleared_at: clearance?.at,
