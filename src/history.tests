@@ -28,6 +28,14 @@ test "a burst of slow runs never makes itself look normal" {
   expect add(edit state, "backup", 500, 1_000).verdict is :normal(_)
 }
 
+test "a burst that's past the tolerance never makes itself look normal either" {
+  var state = with_policy(Policy { ..strict, tolerance_ms: 500 })
+  for minute in 0..3 { _ = add(edit state, "backup", minute, 990 + minute * 10) }
+  for minute in 3..50 {
+    expect add(edit state, "backup", minute, 1_501).was_flagged()
+  }
+}
+
 test "the window holds the latest starts, in whatever order they're reported" {
   var state = with_policy(Policy { ..strict, min_history: 100 })
   for minute in [5, 1, 4, -9, 3] { _ = add(edit state, "backup", minute, 100 + minute) }
@@ -100,11 +108,11 @@ type ShortRun = Int where 0 <= it <= 12
 type Step =
   | finish(job: Job, minute: Minute, duration_ms: ShortRun)
   | settle(pick: u8, is_incident: Bool)
-  | configure(job: Job, half_mads: Small, window: Small, min_history: Small)
+  | configure(job: Job, half_mads: Small, window: Small, min_history: Small, tolerance_ms: ShortRun)
 
 test "the flags agree with a plain model" (steps: List<Step>) {
   var state = State {}, plain = Model {}
-  for step in Job.all.map(job => Step.configure(job, 4, 3, 2)) + steps {
+  for step in Job.all.map(job => Step.configure(job, 4, 3, 2, 0)) + steps {
     match step {
       :finish(job, minute, duration_ms) => {
         (id, started_at) = ("{job.name} {minute}", Moment.epoch() + minute * 1m)
@@ -121,10 +129,17 @@ test "the flags agree with a plain model" (steps: List<Step>) {
         _ = plain.settle(id, status, none, "ann", Moment.epoch())
         _ = settle(edit state, id, by_ann(if is_incident { :confirmed("why") } else { :cleared }))
       }
-      :configure(job, half_mads, window_size, min_history) => {
+      :configure(job, half_mads, window_size, min_history, tolerance_ms) => {
         threshold = scoring.Mads.units(50 * half_mads)
-        state.jobs.put(job.name, Policy { threshold, window: window_size, min_history })
-        plain.settings[job.name] = model.Settings.of(half_mads, window_size, min_history)
+        state.jobs.put(job.name, Policy {
+          threshold,
+          window: window_size,
+          min_history,
+          tolerance_ms,
+        })
+
+        plain.configure(job.name, model.Settings.of(half_mads, window_size, min_history))
+        plain.tolerate(job.name, tolerance_ms)
       }
     }
 

@@ -99,6 +99,15 @@ pub fn Model.job(self, name: Str) -> Job {
   job
 }
 
+// Leaves the job's tolerance as it is.
+pub fn Model.configure(edit self, job: Str, settings: Settings) {
+  @settings[job] = Settings { ..settings, tolerance_ms: @job(job).settings.tolerance_ms }
+}
+
+pub fn Model.tolerate(edit self, job: Str, tolerance_ms: Int) {
+  @settings[job] = Settings { ..@job(job).settings, tolerance_ms }
+}
+
 pub fn Model.find(self, job: Str, started_at: Moment) -> Run? {
   @runs.first_where(run => run.job == job and run.started_at == started_at)
 }

@@ -22,6 +22,7 @@ type Step =
   | confirm(by: Engineer, pick: u8)
   | accept(by: Engineer, pick: u8, through: u8)
   | configure(job: Job, half_mads: Small, window: Small, min_history: Small)
+  | tolerate(job: Job, tolerance_ms: ShortRun)
   | lose_power(sets_clock_back: Bool)
   | poll
   | list(limit: Small)
@@ -182,9 +183,15 @@ fn World.take_step(edit self, step: Step) {
     :accept(by, pick, through) => @accept(by, @pick(pick), through)
     :configure(job, half_mads, window, min_history) => {
       settings = model.Settings.of(half_mads, window, min_history)
-      @plain.settings[job.name] = settings
+      @plain.configure(job.name, settings)
       reply = configure(@engineers[0], job.name, "{settings.threshold}", window, min_history)
       expect json.decode_strict<model.Job>(reply.body) == @plain.job(job.name)
+    }
+    :tolerate(job, tolerance_ms) => {
+      @plain.tolerate(job.name, tolerance_ms)
+      due = @plain.job(job.name)
+      reply = @engineers[0].put("/job?name={job.name}", json.encode(due.settings))
+      expect json.decode_strict<model.Job>(reply.body) == due
     }
     :lose_power(sets_clock_back) => {
       power_loss()
@@ -271,4 +278,34 @@ test "a long history of lasting changes agrees with the model" {
   with_server(() => {
     expect play(steps).events.count(run => run.status is :accepted) > 10
   })
+}
+
+// With low thresholds, it's often the tolerance that decides.
+test "a long history of tolerances agrees with the model" {
+  set_time_limit(5m)
+  var rng = random.new(each(1, 2, 3))
+  steps = List.filled_by(300, i => {
+    (job, pick, day) = (Job.all[rng.below(2)], u8(rng.below(12)), i / 9 + rng.below(7))
+    step: Step = match rng.below(100) {
+      0..=69 => :finish(job, day, TimeOfDay.all[rng.below(3)], rng.below(13))
+      70..=79 => :tolerate(job, rng.below(8))
+      80..=84 => :configure(job, 1 + rng.below(2), 4 + rng.below(2), 1 + rng.below(4))
+      85..=94 => :clear(:ann, pick)
+      95..=96 => :confirm(:ann, pick)
+      97..=98 => :accept(:ann, pick, u8(rng.below(24)))
+      else => :lose_power(false)
+    }
+
+    step
+  })
+
+  with_server(() => {
+    runs = play(steps).plain.runs
+    expect runs.count(run => run.status is :normal and is_past_threshold(run)) > 10
+    expect runs.count(run => run.status is :flagged and run.tolerance_ms != 0) > 10
+  })
+}
+
+fn is_past_threshold(run: Run) -> Bool {
+  run.mads_from_median is some(mads) and run.threshold is some(threshold) and mads > threshold
 }

@@ -1,5 +1,5 @@
-// Checks the built server on real sockets and files, with the longest name, the largest window and
-// the longest duration.
+// Checks the built server on real sockets and files, with the longest name, the largest window, the
+// longest duration and the largest tolerance.
 import csv
 import exec
 import json { Json }
@@ -41,5 +41,12 @@ fn main() {
 
   sheet = engineer.get("/flags.csv?from=1970-01-01&to=1970-12-31").text()
   if csv.rows(sheet, ',').size != 1 + slow_runs { panic("the sheet doesn't have every flag") }
+
+  settings = `{"threshold":5,"window":1000,"min_history":1000,"tolerance_ms":1000000000000}`
+  served.configure(engineer, job, settings)
+  if report(scheduler, job, (window + slow_runs) * 1h, longest_ms) != "normal" {
+    panic("a run within the tolerance wasn't normal")
+  }
+
   served.stop(server)
 }
