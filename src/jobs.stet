@@ -82,6 +82,14 @@ data Settings is Json {
 }
 
 fn Settings.applied_to(self, current: Policy) -> Policy {
+  claim result.threshold == @threshold
+  claim result.window == @window and result.min_history == @min_history
+  claim if @tolerance_ms is some(sent) {
+    result.tolerance_ms == sent
+  } else {
+    result.tolerance_ms == current.tolerance_ms
+  }
+
   Policy {
     threshold: @threshold,
     window: @window,

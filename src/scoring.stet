@@ -162,3 +162,21 @@ pub proof fn further_out_is_flagged_too(
     score(further, window, earlier_runs, policy) is :flagged(_)
   }
 }
+
+// A tolerance can't raise a flag, stop a run from being scored or change what it's compared with.
+// Nor can it hide a run that's slower, or faster, than the whole window by more than the tolerance.
+pub proof fn tolerance_only_hides_small_differences(
+  duration: Millis,
+  window: [Millis],
+  earlier_runs: Size,
+  policy: Policy,
+) {
+  spec tolerant = score(duration, window, earlier_runs, policy)
+  spec strict = score(duration, window, earlier_runs, Policy { ..policy, tolerance_ms: 0 })
+  spec is_far_out = window.all(usual => duration - usual > policy.tolerance_ms)
+    or window.all(usual => usual - duration > policy.tolerance_ms)
+
+  claim tolerant.comparison()?.baseline == strict.comparison()?.baseline
+  claim if tolerant is :flagged(_) { strict is :flagged(_) }
+  claim if strict is :flagged(_) and is_far_out { tolerant is :flagged(_) }
+}
