@@ -4,8 +4,9 @@ An HTTP service that flags batch job runs which took far longer, or far shorter,
 
 Schedulers report each finished run. The service compares its duration with the job's *baseline*:
 the median and the median absolute deviation (MAD) of the job's recent unflagged runs. A run that's
-more than `threshold` MADs from the median is flagged, and stays out of the baseline unless an
-engineer clears or accepts it. So a burst of slow runs can't make itself look normal.
+more than `threshold` MADs from the median is flagged, unless the job's tolerance says that the
+difference is too small to matter. A flagged run stays out of the baseline unless an engineer clears
+or accepts it. So a burst of slow runs can't make itself look normal.
 
 ## Running it
 
@@ -36,6 +37,23 @@ In another shell, log in, make a key for a scheduler, and report three usual run
     engineer -X POST $url/flags/$id/clear
     engineer "$url/flags.csv?from=2027-01-04&to=2027-01-10"
 
+## Ignoring small differences
+
+A very steady job has a small MAD, so a second or two can be enough to flag it. If you know how much
+time matters for a job, give that as its `tolerance_ms`:
+
+    engineer -X PUT "$url/job?name=index" \
+      --json '{"threshold": 5, "window": 30, "min_history": 10, "tolerance_ms": 3000}'
+
+A run that's past the threshold is then `normal` if it's no more than 3 s from the median, slower or
+faster. The tolerance isn't added to what the threshold allows. It's a whole number from 0 to 10^12,
+and a job keeps its tolerance if later settings leave it out or give null, so send 0 to turn it off.
+A new one only affects later reports, and open flags stay open.
+
+- **It has no effect while the MAD is zero,** which is when most of the baseline's runs took exactly
+  the same time. Any run that differs from the median is then flagged.
+- A tolerated run enters the baseline, so a job that drifts a little at a time may never be flagged.
+
 ## Settling a flag
 
 A flag is settled once, in one of three ways, and that can't be undone.
@@ -60,6 +78,7 @@ After restoring a backup, repeat them in the log's order.
 
 Data from earlier releases opens as it is. To go back to a release that could only clear flags,
 restore a backup. Don't force it to open newer data, since it would take confirmed runs for cleared.
+A release that has no tolerances also refuses the data once a job has been given one.
 
 ## Two limits
 
@@ -97,7 +116,7 @@ Bodies are JSON. Send a session's token or a scheduler's key as `Authorization: 
 | Engineer | `GET /events?after=…` | Waits for runs to be flagged or settled |
 | Engineer | `GET /flags.csv?from=…&to=…` | Downloads the flags of the runs that started on those days |
 | Engineer | `GET /jobs`, `GET /job?name=…` | Shows jobs, with their settings, current baselines and `baseline_from` |
-| Engineer | `PUT /job?name=…` | Sets `{threshold, window, min_history}`, which start as 5, 30 and 10 |
+| Engineer | `PUT /job?name=…` | Sets `{threshold, window, min_history}` and optionally `tolerance_ms`, which start as 5, 30, 10 and 0 |
 | Engineer | `GET /runs?job=…` | Lists a job's runs, latest start first |
 | Engineer | `POST /password`, `POST /logout` | Changes `{password, new_password}`, or ends the session |
 | Admin | `POST /engineers`, `GET /engineers`, `DELETE /engineers/:id` | Adds `{name, password}` or lists engineers, or removes one or an earlier admin |
@@ -105,9 +124,10 @@ Bodies are JSON. Send a session's token or a scheduler's key as `Authorization: 
 | Anyone | `POST /login`, `GET /healthz` | Returns a token for `{name, password}`, or checks the server |
 
 A run's `status` is `unscored`, `normal`, `flagged`, `cleared`, `confirmed` or `accepted`. A scored
-run also has the `baseline` and `threshold` that it was judged by, and `mads_from_median`. A cleared or
-accepted one has `cleared_by` and `cleared_at`, and a confirmed one has `confirmed_by` and
-`confirmed_at`. A confirmed or accepted one has its `reason`, of 1 to 200 bytes of printable text.
+run also has the `baseline`, `threshold` and `tolerance_ms` that it was judged by, and
+`mads_from_median`. A cleared or accepted one has `cleared_by` and `cleared_at`, and a confirmed one
+has `confirmed_by` and `confirmed_at`. A confirmed or accepted one has its `reason`, of 1 to 200 bytes
+of printable text.
 
 Lists of flags, jobs and runs come in pages of `limit` (50, or up to 200). Pass a page's `next` as
 `cursor` to get the following one.
@@ -125,8 +145,12 @@ stop short of HTTP: reading a request, knowing its caller, and writing JSON or C
 **Proved of scoring:**
 - The median and the MAD are exact. The median of an odd-length window is one of its values, and
   for an even length it's the midpoint of the middle two, with a half rounded up.
-- A scored run is flagged exactly when it's more than the threshold from the median. When the MAD
-  is zero, that's any run which differs from the median.
+- When the MAD isn't zero, a scored run is flagged exactly when it's further from the median than both
+  the threshold and the tolerance. When it's zero, any run which differs from the median is flagged,
+  and no other, whatever the tolerance. With a tolerance of 0, the threshold alone decides.
+- Given the same earlier runs, a tolerance never raises a flag, leaves a run unscored or changes the
+  baseline that it's compared with. It never hides a run that's slower, or faster, than the whole
+  window by more than the tolerance.
 - A run goes unscored exactly when its job has fewer saved runs than the minimum history, or its
   baseline is empty. After an accepted change, it also does if it started before `baseline_from`, or
   if fewer runs than the minimum history could be in the baseline, whatever the window.
@@ -153,8 +177,10 @@ stop short of HTTP: reading a request, knowing its caller, and writing JSON or C
   unless that's already later, and moves no other job's. A refusal or a repeat changes nothing.
 - An open flag's acceptance is refused only for a bad `through`, or for finding over 1,000 flags. That
   it counts each of them once is only tested.
-- A run is shown with its own report, status, baseline, threshold, distance from the median and
-  reason, and with who settled it and when.
+- A run is shown with its own report, status, baseline, threshold, tolerance, distance from the median
+  and reason, and with who settled it and when.
+- New settings are the ones that were sent, with the current tolerance if none was. Looking up the
+  job's current one, and saving the result, are only tested.
 - The role that's worked out for a new admin is higher than that of every account it's given.
   Giving it all the accounts, and refusing a removal by anyone who isn't higher, are only tested.
 - A spreadsheet, across all of its pieces, has rows only for flags, open or settled, that started on
@@ -184,7 +210,8 @@ sorts after all the earlier ones, so that it can't land behind a dashboard's pos
 - That an acknowledged run survives crashes, disk faults, retries and simultaneous reports.
 - That an acceptance is saved whole or not at all through crashes and disk faults, and that its events
   come oldest start first.
-- That data from before flags could be confirmed or accepted still opens (test/upgrade.stet).
+- That data from before flags could be confirmed or accepted still opens (test/upgrade.stet), and that
+  data from before tolerances opens with 0 on its jobs and scored runs (test/upgrade_tolerance.stet).
 - That the built server takes the largest window and the largest acceptance, exports 270,000 flags in
   a sheet of over 128 MiB, and still exports when it's short of memory or other downloads have
   stalled (test/).
