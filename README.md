@@ -146,17 +146,19 @@ stop short of HTTP: reading a request, knowing its caller, and writing JSON or C
 - The median and the MAD are exact. The median of an odd-length window is one of its values, and
   for an even length it's the midpoint of the middle two, with a half rounded up.
 - When the MAD isn't zero, a scored run is flagged exactly when it's further from the median than both
-  the threshold and the tolerance. When it's zero, any run which differs from the median is flagged,
-  and no other, whatever the tolerance. With a tolerance of 0, the threshold alone decides.
-- Given the same earlier runs, a tolerance never raises a flag, leaves a run unscored or changes the
-  baseline that it's compared with. It never hides a run that's slower, or faster, than the whole
-  window by more than the tolerance.
-- A run goes unscored exactly when its job has fewer saved runs than the minimum history, or its
-  baseline is empty. After an accepted change, it also does if it started before `baseline_from`, or
-  if fewer runs than the minimum history could be in the baseline, whatever the window.
-- A baseline has only that job's saved runs, and no more than the window. It has none with an open or
-  confirmed flag, and none that started before `baseline_from`. It leaves out no other run, unless
-  the window is full of ones that started no earlier.
+  the threshold and the tolerance allow. With a tolerance of 0, the threshold alone decides.
+- When the MAD is zero, a scored run is flagged exactly when it differs from the median, whatever the
+  tolerance.
+- For the run being scored, all that a tolerance can do is turn a flag into `normal`. It never does
+  that to a run that's slower, or faster, than the whole window by more than the tolerance. Nothing
+  like this holds for later runs: a tolerated run enters their baseline, which can hide a flag or
+  raise one.
+- A baseline has only *usable* runs: that job's saved runs, except those with an open or confirmed
+  flag and those that started before `baseline_from`. It has all of them, or the latest that fit in
+  the window. That they come once each, latest first, is checked on every call.
+- A run goes unscored if its job has fewer saved runs than the minimum history, or no usable run.
+  After an accepted change, it also does if it started before `baseline_from`, or if the job has fewer
+  usable runs than the minimum history. Every other run is scored.
 
 **Proved of every route,** including any that's added later:
 - A new run is saved with the verdict that it's due by those rules, from the runs and settings as
@@ -177,27 +179,27 @@ stop short of HTTP: reading a request, knowing its caller, and writing JSON or C
   unless that's already later, and moves no other job's. A refusal or a repeat changes nothing.
 - An open flag's acceptance is refused only for a bad `through`, or for finding over 1,000 flags. That
   it counts each of them once is only tested.
-- A run is shown with its own report, status, baseline, threshold, tolerance, distance from the median
-  and reason, and with who settled it and when.
-- New settings are the ones that were sent, with the current tolerance if none was. Looking up the
-  job's current one, and saving the result, are only tested.
-- The role that's worked out for a new admin is higher than that of every account it's given.
-  Giving it all the accounts, and refusing a removal by anyone who isn't higher, are only tested.
-- A spreadsheet, across all of its pieces, has rows only for flags, open or settled, that started on
-  its days. One that's finished has a row for every such flag that was there each time it read the
-  store, which is all that were saved before it began. That holds whatever is saved meanwhile. Each
-  piece's rows come after those of the piece before, so no flag is in two, and each piece's text is
-  sent. That a download finishes, that its cells are right and that a run's id is never empty are
-  only tested.
-- A batch of the feed has every saved flag and settlement from the client's position up to its
-  `next`, and no event whose id is outside that range. The id of a saved event is never refused as
-  a position. That `next` moves on, that each event has the right contents, that events come once
-  and in order, and that a waiting client is woken are only tested.
+- A run is shown as it was saved: its report, status, baseline, threshold, tolerance, distance from
+  the median and reason, and who settled it and when. That the right name and time were saved is only
+  tested.
+- New settings are the ones that were sent, and keep the current tolerance if none was sent. Looking
+  up that tolerance, and saving the settings, are only tested.
+- A new admin's role is higher than that of every account that was found. Finding them all is only
+  tested.
+- A spreadsheet has rows only for flags, open or settled, that started on its days. A finished one has
+  every such flag that was saved before the download began, whatever is saved meanwhile. That they
+  come once each, oldest start first, is checked on every download. That a download finishes, that
+  its cells are right and that a run's id is never empty are only tested.
+- A reply from the feed has every saved flag and settlement after the client's position, up to its
+  `next`, and no event outside that range. The id of a saved event is never refused as a position.
+  The rest is only tested: that a new dashboard starts at the latest event, that `next` moves on, that
+  events come once, in order and with the right contents, and that a waiting client is woken.
 
-**Checked at run time:** on every call, that no run is in a baseline twice, and that the flags within
-one piece of a spreadsheet come once each and in order. At every change, that a job has one run for
-each start time, that only an engineer chooses a job's settings, and that a new flag or settlement
-sorts after all the earlier ones, so that it can't land behind a dashboard's position.
+**Checked at every change,** which isn't saved if a check fails:
+- A job has one run for each start time.
+- Only an engineer chooses a job's settings.
+- A new flag or settlement comes after all the earlier ones in the feed, so that it can't land behind
+  a dashboard's position.
 
 **Only tested:**
 - Who may call each route, and that only an admin can tell that a key was made.
