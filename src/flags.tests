@@ -1,7 +1,8 @@
 import tasks
-import server/scenarios { anonymous, power_loss, start }
+import server/scenarios { Reply, TestClient, anonymous, power_loss, start }
 import ./scenes {
-  clear_flag, confirm_flag, logged_in, new_engineer, new_scheduler, report, warm_up, with_server,
+  clear_flag, confirm_flag, logged_in, new_engineer, new_scheduler, report, report_june, warm_up,
+  with_server,
 }
 
 with scenarios
@@ -93,5 +94,38 @@ test "a reason is 1 to 200 bytes of printable text" {
     expect root.post("/flags/nothing/confirm", `{"reason":"x"}`).status() == 404
     expect confirm_flag(root, slow, longest).text_at("reason") == longest
     expect confirm_flag(root, slow, "").status() == 400
+  })
+}
+
+fn clear_with(client: TestClient, reported: Reply, body: Str) -> Reply {
+  client.post("/flags/{reported.text_at("id")}/clear", body)
+}
+
+test "a clearance takes no body or an empty object, so it can't be mistaken for a confirmation" {
+  with_server(() => {
+    (cron, root) = (new_scheduler(), logged_in("root"))
+    flags =
+      report_june(cron, root, "backup", [59_000, 60_000, 61_000, 300_000, 70_000, 71_000])[3..]
+    expect flags.all(flag => flag.text_at("status") == "flagged")
+    position = root.get("/events").text_at("next")
+    for body in [`{"reason": "disk was full"}`, `{{{`, "null", "[]"] {
+      expect clear_with(root, flags[0], body).status() == 400
+    }
+
+    expect root.get("/flags").json_at("flags.2") == flags[0].body
+    expect root.get("/events").text_at("next") == position
+    expect root.get("/job?name=backup").json_at("baseline")
+      == `{"runs":3,"median_ms":60000,"mad_ms":1000}`
+    expect confirm_flag(root, flags[0], "disk was full").status() == 200
+
+    for (flag, body) in [(flags[1], ""), (flags[2], `{}`), (flags[1], ""), (flags[1], `{ } `)] {
+      cleared = clear_with(root, flag, body)
+      expect cleared.status() == 200 and cleared.text_at("status") == "cleared"
+    }
+
+    expect clear_with(root, flags[1], `{{{`).status() == 400
+    expect root.post("/flags/nothing/clear", "").status() == 404
+    expect root.post("/flags/nothing/clear", `{"reason": "x"}`).status() == 400
+    for body in ["", `{}`, `{{{`] { expect clear_with(cron, flags[1], body).status() == 401 }
   })
 }

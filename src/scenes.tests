@@ -62,6 +62,19 @@ pub fn warm_up(scheduler: TestClient, job: Str, window: Int = 30) {
   }
 }
 
+// Gives a job a window of 5, and a run of each duration, on the days from June 1, 2026.
+pub fn report_june(
+  scheduler: TestClient,
+  engineer: TestClient,
+  job: Str,
+  durations_ms: [Int],
+) -> List<Reply> {
+  expect configure(engineer, job, window: 5).status() == 200
+  List.filled_by(durations_ms.size, i => {
+    report_at(scheduler, job, "2026-06-{(i + 1).zero_pad(2)}T02:00:00Z", durations_ms[i])
+  })
+}
+
 // Clears the run that `reported` is the reply about.
 pub fn clear_flag(client: TestClient, reported: Reply) -> Reply {
   client.post("/flags/{reported.text_at("id")}/clear", "")
