@@ -1,3 +1,4 @@
+import json
 import tasks
 import server/scenarios { Reply, TestClient, anonymous, power_loss, start }
 import ./scenes {
@@ -128,4 +129,65 @@ test "a clearance takes no body or an empty object, so it can't be mistaken for 
     expect root.post("/flags/nothing/clear", `{"reason": "x"}`).status() == 400
     for body in ["", `{}`, `{{{`] { expect clear_with(cron, flags[1], body).status() == 401 }
   })
+}
+
+type Field = reason | through | other
+type Fields = List<Field> where it.size <= 3
+type NoObject = Text where not it.contains("}")
+type Body = object(Fields) | in_list(Fields) | cut_off(Fields) | twice(Fields) | raw(NoObject)
+type Bodies = List<Body> where it.size <= 10
+
+fn object_with(fields: [Field], value: Str) -> Text {
+  members = fields.map(field => "{json.quote(field.name)}:{json.quote(value)}")
+  "\{{members.join(",")}}"
+}
+
+// Each field has this value.
+fn Body.text(self, value: Str) -> Text {
+  match self {
+    :object(fields) => object_with(fields, value)
+    :in_list(fields) => "[{object_with(fields, value)}]"
+    :cut_off(fields) => object_with(fields, value).trim_suffix("}")
+    :twice(fields) => object_with(fields, value).repeat(2)
+    :raw(text) => text
+  }
+}
+
+fn Body.suits(self, route: Str) -> Bool {
+  match route {
+    "/flags/:id/clear" => self == :raw("") or self == :object([])
+    "/flags/:id/confirm" => self == :object([:reason])
+    "/flags/:id/accept" =>
+      self == :object([:reason, :through]) or self == :object([:through, :reason])
+    else => panic("say which bodies a new way of settling takes")
+  }
+}
+
+test "every route that settles a flag takes just its own bodies, and any other changes nothing" (
+  bodies: Bodies,
+) {
+  set_time_limit(5m)
+  with_server(() => {
+    (cron, root) = (new_scheduler(), logged_in("root"))
+    for (method, route) in scenarios.served_routes() {
+      if method == "GET" or not route.starts_with("/flags") { continue }
+      id = report_june(cron, root, route, [59_000, 60_000, 61_000, 300_000])[3].text_at("id")
+      for body in bodies {
+        before = saved_flags(root)
+        statuses = [id, "nothing"].map(flag => {
+          root.call(method, route.replace(":id", flag), body.text(id)).status()
+        })
+
+        if body.suits(route) {
+          expect statuses == [200, 404]
+        } else {
+          expect statuses == [400, 400] and saved_flags(root) == before
+        }
+      }
+    }
+  })
+}
+
+fn saved_flags(client: TestClient) -> List<Text> {
+  ["/events", "/flags?include_cleared=true", "/jobs"].map(path => client.get(path).body)
 }
