@@ -29,6 +29,7 @@
     change.
 12. An acceptance is saved whole or not at all, even across a crash.
 13. A job whose tolerance is 0 is scored by its threshold alone.
+14. A request to settle a flag that has a bad body changes nothing.
 
 ## Other rules
 
@@ -72,6 +73,7 @@
   that wasn't flagged.
 - A flag that was accepted as part of another's range counts as accepted, so accepting it again
   doesn't move `baseline_from` to it.
+- A clearance takes no body, or an empty JSON object. Anything else is a bad body, even just spaces.
 - A reason is 1 to 200 bytes of printable text. `through` is the flag itself, or a later-starting run
   of the same job, with any status.
 - An acceptance settles the job's flags that are open when it's saved, from the flag's start to

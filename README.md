@@ -110,7 +110,7 @@ Bodies are JSON. Send a session's token or a scheduler's key as `Authorization: 
 |-|-|-|
 | Scheduler | `POST /runs` | Scores and saves `{job, started_at, duration_ms}`, and returns the run |
 | Engineer | `GET /flags` | Lists open flags, latest start first. Add `?include_cleared=true` for all |
-| Engineer | `POST /flags/:id/clear` | Clears a false alarm, so that the run can count in the baseline |
+| Engineer | `POST /flags/:id/clear` | Clears a false alarm, so that the run can count in the baseline. Takes no body, or `{}` |
 | Engineer | `POST /flags/:id/confirm` | Confirms a real incident, with `{reason}` |
 | Engineer | `POST /flags/:id/accept` | Accepts a lasting change at this run, with `{reason, through}` |
 | Engineer | `GET /events?after=…` | Waits for runs to be flagged or settled |
@@ -209,6 +209,7 @@ stop short of HTTP: reading a request, knowing its caller, and writing JSON or C
 - That each route passes on what it was sent, and that the lists and their pages are right. All of
   the replies about jobs and runs, the feed and the spreadsheet are compared with a plain model on
   generated histories (src/replies.tests).
+- That a request to settle a flag with a bad body gets 400 and changes nothing, on generated bodies.
 - That an acknowledged run survives crashes, disk faults, retries and simultaneous reports.
 - That an acceptance is saved whole or not at all through crashes and disk faults, and that its events
   come oldest start first.

@@ -31,7 +31,17 @@ fn list(_: SignedIn<Text>, request: Request, wanted: Wanted) -> FlagPage {
   })
 }
 
-fn clear(caller: SignedIn<Text>, request: Request, id: Str) -> Response {
+data NoFields is Json {}
+
+// A body with anything in it was probably meant for another route, and a clearance can't be undone.
+fn clear(
+  caller: SignedIn<Text>,
+  request: Request,
+  id: Str,
+  body: http.Body,
+  fields: http.Later<NoFields>,
+) -> Response {
+  if not body.bytes.is_empty() { _ = fields.read() }
   database.write(request, caller, (state, tx) => {
     settlement = Settlement.by_caller(edit tx, :cleared)
     run = history.settle(edit state, id, settlement)
