@@ -169,6 +169,28 @@ test "starting with an engineer's name doesn't make them an admin, even if an ad
   })
 }
 
+// Like `start_as`, and returns whether the log has a warning about the admin.
+fn warns_on_start_as(name: Str) -> Bool {
+  since = checkpoint()
+  start_as(name)
+  since.log_lines().any(line => line.contains("WARNING") and line.contains("admin"))
+}
+
+test "a restart doesn't warn about a working admin's name, but does about any other that's taken" {
+  scenarios.run(main.main, autostart: false, () => {
+    for name in ["root", "root", "second", "second", "root"] { expect not warns_on_start_as(name) }
+    second = logged_in("second")
+    expect logged_in("root").delete(account_of("second")).status() == 403
+    expect second.delete(account_of("root")).status() == 204
+    expect second.post("/engineers", credentials("ann")).status() == 201
+
+    expect warns_on_start_as("root")
+    expect anonymous().post("/login", credentials("root")).status() == 401
+    expect warns_on_start_as("ann")
+    expect logged_in("ann").get("/engineers").status() == 403
+  })
+}
+
 test "admins who act as they're removed either get it saved or are refused" {
   set_time_limit(2m)
   with_server(() => {
