@@ -2,7 +2,8 @@ import csv
 import tasks
 import server/saved_state
 import server/scenarios {
-  TestClient, anonymous, as_user, checkpoint, move_clock, power_loss, run_command, start, wait,
+  Reply, TestClient, anonymous, as_user, checkpoint, move_clock, power_loss, run_command, start,
+  wait,
 }
 import ./main
 import ./scenes {
@@ -169,10 +170,10 @@ test "starting with an engineer's name doesn't make them an admin, even if an ad
   })
 }
 
-// Like `start_as`, and returns whether the log has a warning about the admin.
-fn warns_on_start_as(name: Str) -> Bool {
+// Restarts the server, and returns whether the log has a warning about the admin.
+fn warns_on_start_as(name: Str, password: Str? = none) -> Bool {
   since = checkpoint()
-  start_as(name)
+  start(["ADMIN_NAME={name}", "ADMIN_PASSWORD={password else "{name} password"}"])
   since.log_lines().any(line => line.contains("WARNING") and line.contains("admin"))
 }
 
@@ -188,6 +189,47 @@ test "a restart doesn't warn about a working admin's name, but does about any ot
     expect anonymous().post("/login", credentials("root")).status() == 401
     expect warns_on_start_as("ann")
     expect logged_in("ann").get("/engineers").status() == 403
+  })
+}
+
+type Person = root | bob | zoe
+type Spelling = plain | capitals | padded
+type StaffChange = start(Person, Spelling) | add_engineer(Person) | remove(Person)
+type StaffChanges = List<StaffChange> where it.size <= 12
+
+fn Person.spelled(self, spelling: Spelling) -> Text {
+  match spelling {
+    :plain => @name
+    :capitals => @name.upper_ascii()
+    :padded => " {@name} "
+  }
+}
+
+fn Person.log_in(self, spelling: Spelling = :plain) -> Reply {
+  body = json.object().put("name", @spelled(spelling)).put("password", "{@name} password")
+  anonymous().post("/login", body.finish())
+}
+
+test "a start warns exactly when its name doesn't then log in as an admin" (changes: StaffChanges) {
+  set_time_limit(5m)
+  with_server(() => {
+    var latest = Person.root.log_in()
+    for change in changes {
+      admin = as_user("latest").with_login(latest)
+      match change {
+        :start(person, spelling) => {
+          has_warned = warns_on_start_as(person.spelled(spelling), "{person.name} password")
+          login = person.log_in(spelling)
+          role = if login.status() == 200 { login.int_at("role") } else { 0 }
+          expect has_warned == (role == 0)
+          if role > latest.int_at("role") { latest = login }
+        }
+        :add_engineer(person) => _ = admin.post("/engineers", credentials(person.name))
+        :remove(person) => if person.log_in().status() == 200 {
+          _ = admin.delete(account_of(person.name))
+        }
+      }
+    }
   })
 }
 
