@@ -30,6 +30,7 @@
 12. An acceptance is saved whole or not at all, even across a crash.
 13. A job whose tolerance is 0 is scored by its threshold alone.
 14. A request to settle a flag that has a bad body changes nothing.
+15. A start warns about the admin's name only when no working admin has it.
 
 ## Other rules
 

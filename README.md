@@ -93,7 +93,8 @@ An admin can only be removed by one who was added later. So when one leaves, or 
 stolen:
 
 1. Restart with a new `ADMIN_NAME` and `ADMIN_PASSWORD`. Choose a name that no engineer has, and that
-   was never an `ADMIN_NAME`, or nobody is added and the log has a warning.
+   was never an `ADMIN_NAME`, or nobody is added. The log then has a warning, unless the name is a
+   working admin's, which makes it an ordinary restart.
 2. Log in as the new admin, and find the old one's `id` in `GET /engineers`.
 3. Send `DELETE /engineers/:id`. That ends their sessions, and they can't log in again.
 4. Look over `GET /keys`, where each key's `creator` is its maker's id. Their keys still work, so that
@@ -205,6 +206,7 @@ stop short of HTTP: reading a request, knowing its caller, and writing JSON or C
 - Who may call each route, and that only an admin can tell that a key was made.
 - That an admin can remove just the earlier admins, and that a removed one can do nothing more, even
   in a request that's under way or after a restart.
+- That a start warns about the admin's name just when no working admin has it.
 - That no route logs a key, a token or a password, and that a reason isn't logged.
 - That each route passes on what it was sent, and that the lists and their pages are right. All of
   the replies about jobs and runs, the feed and the spreadsheet are compared with a plain model on

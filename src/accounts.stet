@@ -1,5 +1,6 @@
 // Engineers' accounts. Nobody can sign up, since every engineer sees and changes the same data.
 import json { Json }
+import settings
 import server/account
 import server/http { Anyone, NoLimit, Request, Response, SignedIn, Staff }
 import server/members
@@ -10,9 +11,18 @@ import ./state { database }
 pub const admin_role = 1
 
 // Adds the admin that the settings name, unless that name has been used before. Call it before
-// serving, so that the accounts can't change between its two steps.
+// serving, so that the accounts can't change between its steps.
 pub fn add_admin() {
-  role = role_above(database.members().list().items)
+  accounts = database.members()
+
+  // The library would warn of any admin whose role is below the one that a new admin gets.
+  if settings.text("ADMIN_NAME") is some(name)
+      and accounts.by_name(name) is some(named)
+      and named.role >= admin_role {
+    return
+  }
+
+  role = role_above(accounts.list().items)
   members.add_admin_from_env("ADMIN_NAME", "ADMIN_PASSWORD", database, role: role)
 }
 
