@@ -18,11 +18,11 @@ pub const longest_ms = 1_000_000_000_000
 const admin = Login { name: "root", password: "a long password" }
 
 // Starts the server with this memory limit, and waits until it says that it's ready.
-pub fn start(memory: Setting = "4G") -> exec.Child {
+pub fn start(memory: Setting = "4G", take log: exec.Stdio = :inherit) -> exec.Child {
   program = settings.program("PROGRAM") else panic("PROGRAM isn't set")
   options = exec.Start {
     output: :pipe,
-    error: :inherit,
+    error: log,
     settings: [
       exec.EnvVar { name: "ADMIN_NAME", value: "root" },
       exec.EnvVar { name: "ADMIN_PASSWORD", value: "a long password" },
@@ -80,7 +80,11 @@ pub fn try_report(
 
 // Returns the HTTP status.
 pub fn accept(engineer: web.Client, id: Str, through: Str, reason: Str) -> Int {
-  body = json.encode(LastingChange { reason, through })
+  settle(engineer, id, "accept", json.encode(LastingChange { reason, through }))
+}
+
+// Returns the HTTP status.
+pub fn settle(engineer: web.Client, id: Str, action: Str, body: Str) -> Int {
   request = web.Request { method: "POST", body: :bytes("application/json", body.bytes) }
-  engineer.send("/flags/{id}/accept", request).status() else panic("the server didn't answer")
+  engineer.send("/flags/{id}/{action}", request).status() else panic("the server didn't answer")
 }

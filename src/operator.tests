@@ -1,0 +1,22 @@
+// An operator who takes a backup, restores it, and follows README.md. Keep the two in step.
+import server/scenarios { TestClient, main_host, send_sigterm, start, write_file }
+import /test/redo
+
+// Copies the data of the stopped server, and starts it again.
+pub fn take_backup() {
+  send_sigterm()
+  files = main_host().edit_disk(disk => disk.files.entry_list())
+  for file in files {
+    if file.key.strip_prefix("data/") is some(name) { write_file("backup/{name}", file.value) }
+  }
+
+  start([])
+}
+
+pub fn start_on_backup() { start(["DATA=backup"]) }
+
+pub fn repeat_settlements(admin: TestClient, log: [Text]) {
+  for settlement in redo.settlements(log) {
+    _ = admin.post("/flags/{settlement.flag}/{settlement.action}", settlement.body())
+  }
+}
