@@ -31,6 +31,7 @@
 13. A job whose tolerance is 0 is scored by its threshold alone.
 14. A request to settle a flag that has a bad body changes nothing.
 15. A start warns about the admin's name only when no working admin has it.
+16. Following README.md after a restore never turns a logged confirmation into an acceptance.
 
 ## Other rules
 
@@ -114,5 +115,6 @@
   10,000 exist at once.
 - The log has the id of each key that's revoked, engineer who's removed and flag that's cleared or
   confirmed, and of each acceptance's flag and `through`, so that those can be repeated after a
-  restore. It never has a key, a token, a password or a reason.
+  restore. Its lines may be in another order than their changes were saved in. It never has a key, a
+  token, a password or a reason.
 - A removed engineer's name stays on the flags that they settled.

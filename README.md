@@ -73,9 +73,6 @@ history from `baseline_from` on, not counting open or confirmed flags. Nothing i
 and those runs enter the baseline however slow they are, so look them over in `GET /runs`. A late
 report that started before `baseline_from` is unscored too.
 
-The log has a line for each clearance, confirmation and acceptance, with its ids but not its reason.
-After restoring a backup, repeat them in the log's order.
-
 Data from earlier releases opens as it is. To go back to a release that could only clear flags,
 restore a backup. Don't force it to open newer data, since it would take confirmed runs for cleared.
 A release that has no tolerances also refuses the data once a job has been given one.
@@ -102,6 +99,30 @@ stolen:
    revoke the old one with `DELETE /keys/:id`.
 5. Look over `GET /engineers`. The engineers that they added are still there, so remove any that you
    don't know. An admin chooses each engineer's first password, so have the rest change theirs.
+
+## Restoring a backup
+
+The log has a line for each clearance, confirmation and acceptance. Its lines may not be in the order
+that they were saved, so repeat them in this order instead, before any run is reported again:
+
+1. Repeat each `flag ID cleared by …` with `POST /flags/ID/clear`, and each `flag ID confirmed by …`
+   with `POST /flags/ID/confirm`. One that gets 404 is from after the backup. **Don't go on while any
+   of these flags is still in `GET /flags`,** or an acceptance may take it.
+2. Go down every page of `GET /flags`, which has the latest start first. For each flag that has a line
+   `flag ID accepted through LAST by …`, send `POST /flags/ID/accept` with LAST as `through`. One that
+   gets 400 `bad_through` went through a run from after the backup. In any other order, a job may get
+   an earlier `baseline_from` than it had.
+
+Each flag then has the status that it had, and each job the `baseline_from`, wherever the log has the
+settlements and the backup has their runs. **The log can't redo:**
+
+- Settings. Jobs have the ones that they had at the backup.
+- Reasons, or who settled a flag and when. A repeat has your reason, your name and the time now.
+- Runs from after the backup. One that's reported again gets a new id and is scored afresh, so even a
+  confirmed incident may go unscored and enter the baseline. Look them over in `GET /runs`.
+- A settlement that names such a run, as its flag or as `through`. It's left for an engineer to make
+  again, who should confirm any incident before accepting a range around it.
+- A change that was saved just as the server crashed, which may have no line.
 
 ## Routes
 
@@ -215,6 +236,8 @@ stop short of HTTP: reading a request, knowing its caller, and writing JSON or C
 - That an acknowledged run survives crashes, disk faults, retries and simultaneous reports.
 - That an acceptance is saved whole or not at all through crashes and disk faults, and that its events
   come oldest start first.
+- That the steps for a restore give back each flag's status and each job's `baseline_from`, on
+  generated histories with a shuffled log, and after 1,000 races on the built server.
 - That data from before flags could be confirmed or accepted still opens (test/upgrade.stet), and that
   data from before tolerances opens with 0 on its jobs and scored runs (test/upgrade_tolerance.stet).
 - That the built server takes the largest window and the largest acceptance, exports 270,000 flags in

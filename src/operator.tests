@@ -16,7 +16,10 @@ pub fn take_backup() {
 pub fn start_on_backup() { start(["DATA=backup"]) }
 
 pub fn repeat_settlements(admin: TestClient, log: [Text]) {
-  for settlement in redo.settlements(log) {
+  page = admin.get("/flags?limit=200")
+  expect page.json_at("next") == "null"
+  open = List.filled_by(page.int_at("flags.size"), i => page.text_at("flags.{i}.id"))
+  for settlement in redo.settlements(log, open) {
     _ = admin.post("/flags/{settlement.flag}/{settlement.action}", settlement.body())
   }
 }

@@ -27,4 +27,10 @@ fn settlement_in(line: Str) -> Settlement? {
   }
 }
 
-pub fn settlements(log: [Text]) -> List<Settlement> { log.filter_map(line => settlement_in(line)) }
+// `open_flags` has the ids that GET /flags lists on the restored server, latest start first.
+pub fn settlements(log: [Text], open_flags: [Text]) -> List<Settlement> {
+  logged = log.filter_map(line => settlement_in(line))
+  acceptances = logged.filter(settlement => settlement.action == "accept")
+  logged.filter(settlement => settlement.action != "accept")
+    + open_flags.flat_map(flag => acceptances.filter(acceptance => acceptance.flag == flag))
+}

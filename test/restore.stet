@@ -69,7 +69,7 @@ fn main() {
   server = served.start()
   if all_flags(engineer) != open { panic("the backup wasn't restored") }
   log = io.read_text("log").lines().map(line => "{line}")
-  for settlement in redo.settlements(log) {
+  for settlement in redo.settlements(log, open.map(flag => flag.id)) {
     _ = served.settle(engineer, settlement.flag, settlement.action, settlement.body())
   }
 
