@@ -24,7 +24,8 @@
 7. No flag goes missing from the dashboard's feed.
 8. A sheet has each flag of its period once, and no flag from outside it.
 9. An admin can be removed only by an admin who was added later, so one is always left.
-10. A removed admin can do nothing more, even after a restart.
+10. A removed admin can do nothing more, even after a restart. A restore brings them back until
+    README.md's steps have been followed.
 11. Once a change is accepted, no new run of that job is scored against a run that started before the
     change.
 12. An acceptance is saved whole or not at all, even across a crash.
@@ -113,8 +114,6 @@
   `POST /keys` may then get 403 instead.
 - A key works until it's revoked, even if its maker is removed or their password changes. At most
   10,000 exist at once.
-- The log has the id of each key that's revoked, engineer who's removed and flag that's cleared or
-  confirmed, and of each acceptance's flag and `through`, so that those can be repeated after a
-  restore. Its lines may be in another order than their changes were saved in. It never has a key, a
-  token, a password or a reason.
+- The log has each line that README.md's steps for a restore look for. Its lines may be in another
+  order than their changes were saved in. It never has a key, a token, a password or a reason.
 - A removed engineer's name stays on the flags that they settled.

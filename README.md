@@ -102,16 +102,41 @@ stolen:
 
 ## Restoring a backup
 
-The log has a line for each clearance, confirmation and acceptance. Its lines may not be in the order
-that they were saved, so repeat them in this order instead, before any run is reported again:
+A backup is a copy of the stopped server's data folder. Keep the log too, which goes to standard error,
+since a backup knows of nothing that came after it. **A restore brings back removed admins and
+engineers, revoked keys, old passwords and ended sessions,** and reopens flags that were settled. So
+follow all of these steps, with the log's lines from the time of the backup on:
 
-1. Repeat each `flag ID cleared by …` with `POST /flags/ID/clear`, and each `flag ID confirmed by …`
-   with `POST /flags/ID/confirm`. One that gets 404 is from after the backup. **Don't go on while any
-   of these flags is still in `GET /flags`,** or an acceptance may take it.
-2. Go down every page of `GET /flags`, which has the latest start first. For each flag that has a line
-   `flag ID accepted through LAST by …`, send `POST /flags/ID/accept` with LAST as `through`. One that
-   gets 400 `bad_through` went through a run from after the backup. In any other order, a job may get
-   an earlier `baseline_from` than it had.
+1. Stop the server, and put a copy of the backup in place of its data folder.
+2. Start it where only you can reach it: with `HOST=127.0.0.1`, and a `PORT` that no proxy, scheduler
+   or dashboard uses. Start once as each admin who's left, oldest first, with their latest password or
+   a new one as `ADMIN_PASSWORD`. That adds again any whom the backup lacks. **Never start with a
+   removed admin's name,** now or later, since the backup may not know that it was used.
+3. Log in as the last of them. If you can't, or step 4 gets a 403, restart with an `ADMIN_NAME` that
+   was never used, and go on as that admin.
+4. Shut out again what has come back. A 404 means that the backup doesn't have it, or it's gone already.
+
+   | For each line with | What's back | Send |
+   |-|-|-|
+   | `key ID revoked by` | The key | `DELETE /keys/ID` |
+   | `engineer ID removed by` | That engineer or admin, with their password and sessions | `DELETE /engineers/ID` |
+   | `ID has a new password` | Their old password, and its sessions | `DELETE /engineers/ID` |
+   | `POST /logout caller ID` | The session that they ended | `DELETE /engineers/ID` |
+
+   Save `GET /engineers` first, for their names. The last two rows remove people who should stay, as
+   an admin has no other way to end a password or a session. Afterward, look over `GET /engineers` and
+   `GET /keys` for any that a gap in the log has left.
+5. Repeat each `flag ID cleared by` with `POST /flags/ID/clear`, and each `flag ID confirmed by` with
+   `POST /flags/ID/confirm`. One that gets 404 is from after the backup. **Don't go on while any of
+   these flags is still in `GET /flags`,** or an acceptance may take it.
+6. Go down every page of `GET /flags`, which has the latest start first. For each flag that has a line
+   `flag ID accepted through LAST by`, send `POST /flags/ID/accept` with LAST as `through`. One that
+   gets 400 `bad_through` went through a run from after the backup. Don't go by the log's order, which
+   may not be the one that they were saved in.
+7. Add again whoever should have an account and now has none: those from step 4's last two rows, and
+   engineers who were added since the backup. Give each a new password. An admin needs a start with a
+   new `ADMIN_NAME`. Keys made since the backup are gone, so give those schedulers new ones.
+8. Only now, restart on the usual `HOST` and `PORT`, as an admin who's still there.
 
 Each flag then has the status that it had, and each job the `baseline_from`, wherever the log has the
 settlements and the backup has their runs. **The log can't redo:**
@@ -122,7 +147,8 @@ settlements and the backup has their runs. **The log can't redo:**
   confirmed incident may go unscored and enter the baseline. Look them over in `GET /runs`.
 - A settlement that names such a run, as its flag or as `through`. It's left for an engineer to make
   again, who should confirm any incident before accepting a range around it.
-- A change that was saved just as the server crashed, which may have no line.
+- A change that was saved just as the server crashed, which may have no line. Nor is there one when a
+  login ends the least recently used of a person's 20 sessions.
 
 ## Routes
 
@@ -238,6 +264,8 @@ stop short of HTTP: reading a request, knowing its caller, and writing JSON or C
   come oldest start first.
 - That the steps for a restore give back each flag's status and each job's `baseline_from`, on
   generated histories with a shuffled log, and after 1,000 races on the built server.
+- That those steps shut out every password, token and key that had been changed, logged out of, removed
+  or revoked, on generated histories. The tests follow a copy of the steps, in src/operator.tests.
 - That data from before flags could be confirmed or accepted still opens (test/upgrade.stet), and that
   data from before tolerances opens with 0 on its jobs and scored runs (test/upgrade_tolerance.stet).
 - That the built server takes the largest window and the largest acceptance, exports 270,000 flags in

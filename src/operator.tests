@@ -34,11 +34,43 @@ pub fn Login.send(self) -> Reply { anonymous().post("/login", json.encode(self))
 
 pub fn Login.start_as_admin(self) { start(["ADMIN_NAME={@name}", "ADMIN_PASSWORD={@password}"]) }
 
-// All of the steps. `admins` are those who were working, oldest first, with their latest passwords.
-pub fn restore(log: [Text], admins: [Login]) {
-  start_on_backup()
-  login = admins[admins.size - 1].send()
-  if login.status() == 200 {
-    repeat_settlements(as_user("operator").with_login(login), log)
+// Returns the path whose DELETE shuts out what this line of the log had ended.
+fn path_to_remove(line: Str) -> Text? {
+  match line.words().list() {
+    ["key", id, "revoked", "by", _] => "/keys/{id}"
+    ["engineer", id, "removed", "by", _] => "/engineers/{id}"
+    ["app:", id, "has", "a", "new", "password"] => "/engineers/{id}"
+    ["audit:", "attempt", _, "POST", "/logout", "caller", id] => "/engineers/{id}"
+    else => none
   }
+}
+
+// Returns none if this admin can't log in, or may not make one of the removals.
+fn shut_out(login: Login, log: [Text]) -> TestClient? {
+  reply = login.send()
+  if reply.status() != 200 { return none }
+  admin = as_user("operator").with_login(reply)
+  for path in log.filter_map(line => path_to_remove(line)) {
+    status = admin.delete(path).status()
+    if status == 403 { return none }
+    expect status is 204 | 404
+  }
+
+  admin
+}
+
+// The steps up to reopening. `admins` are those who were left, oldest first, with their latest
+// passwords.
+pub fn restore(log: [Text], admins: [Login]) {
+  for admin in admins {
+    start(["DATA=backup", "ADMIN_NAME={admin.name}", "ADMIN_PASSWORD={admin.password}"])
+  }
+
+  admin = shut_out(admins[admins.size - 1], log) else {
+    fresh = Login { name: "never used", password: "never used password" }
+    fresh.start_as_admin()
+    shut_out(fresh, log) else panic("a new admin may remove anyone")
+  }
+
+  repeat_settlements(admin, log)
 }
