@@ -1,13 +1,5 @@
 # Notes
 
-## Open questions about the spec
-
-- **Should a tolerance also apply when the MAD is zero?** Today it doesn't. SPEC.md and rule 3 say
-  that any run which differs from the median is then flagged, and the tolerance was only asked for
-  where `mads_from_median` is over the threshold, which it can't be when it's null. So a job whose
-  runs mostly take exactly the same time, as when its scheduler counts whole seconds, is still flagged
-  for 1 ms, whatever its tolerance. To quiet those too, that sentence of SPEC.md has to change.
-
 ## Rules that must always hold
 
 1. A flagged run is never in the baseline of a later run, unless an engineer has cleared or accepted

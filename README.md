@@ -77,8 +77,17 @@ Data from earlier releases opens as it is. To go back to a release that could on
 restore a backup. Don't force it to open newer data, since it would take confirmed runs for cleared.
 A release that has no tolerances also refuses the data once a job has been given one.
 
-## Two limits
+## Three limits
 
+- **Open flags breed false alarms.** A flagged run stays out of the baseline, so the MAD shrinks and
+  more runs are flagged. Once it's zero, only runs equal to the median get in, whatever the tolerance.
+  Take ten-minute jobs that vary by about a second and are timed in whole seconds. After a year of
+  nightly runs on the default settings, about 60% of nights are flagged if the flags are left open, and
+  5% if they're cleared. Noisier jobs timed in milliseconds do as badly with a window of 5, or a
+  threshold of 2. So:
+  - Clear false alarms, and don't just leave them open.
+  - Have schedulers report real milliseconds, and not whole seconds.
+  - Avoid a window or a threshold that's much smaller than the defaults, 30 and 5.
 - Raising a job's minimum history above its count of runs lets the next runs into the baseline
   unscored, however slow they are.
 - Runs never expire, so a full server answers reports with 507 until it's given more memory. Restart

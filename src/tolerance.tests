@@ -103,3 +103,17 @@ test "a tolerance quiets a steady job's small differences, from when it's set" {
     story.keep_the_tolerance()
   })
 }
+
+test "a tolerance doesn't apply while the MAD is zero" {
+  with_server(() => {
+    story = Story { root: logged_in("root"), cron: new_scheduler() }
+    expect set_tolerance(story.root, "sync", "3000").status() == 200
+    for i, duration_ms in [600_000, 600_000, 601_000] {
+      _ = story.report("sync", 1 + i, duration_ms)
+    }
+
+    run = story.report("sync", 4, 600_001)
+    expect verdict(run) == "flagged null 3000"
+    expect run.json_at("baseline") == `{"runs":3,"median_ms":600000,"mad_ms":0}`
+  })
+}
