@@ -136,12 +136,12 @@ follow all of these steps, with the log's lines from the time of the backup on:
    an admin has no other way to end a password or a session. Afterward, look over `GET /engineers` and
    `GET /keys` for any that a gap in the log has left.
 5. Repeat each `flag ID cleared by` with `POST /flags/ID/clear`, and each `flag ID confirmed by` with
-   `POST /flags/ID/confirm`. One that gets 404 is from after the backup. **Don't go on while any of
-   these flags is still in `GET /flags`,** or an acceptance may take it.
+   `POST /flags/ID/confirm` and a `reason`. One that gets 404 is from after the backup. **Don't go on
+   while any of these flags is still in `GET /flags`,** or an acceptance may take it.
 6. Go down every page of `GET /flags`, which has the latest start first. For each flag that has a line
-   `flag ID accepted through LAST by`, send `POST /flags/ID/accept` with LAST as `through`. One that
-   gets 400 `bad_through` went through a run from after the backup. Don't go by the log's order, which
-   may not be the one that they were saved in.
+   `flag ID accepted through LAST by`, send `POST /flags/ID/accept` with a `reason`, and LAST as
+   `through`. Skip one that gets 400 `bad_through`, as LAST is from after the backup. Don't go by the
+   log's order, which may not be the one that they were saved in.
 7. Add again whoever should have an account and now has none: those from step 4's last two rows, and
    engineers who were added since the backup. Give each a new password. An admin needs a start with a
    new `ADMIN_NAME`. Keys made since the backup are gone, so give those schedulers new ones.
