@@ -2,12 +2,11 @@ import csv
 import tasks
 import server/saved_state
 import server/scenarios {
-  Reply, TestClient, anonymous, as_user, checkpoint, move_clock, power_loss, run_command, start,
-  wait,
+  Reply, TestClient, anonymous, as_user, checkpoint, move_clock, power_loss, run_command, wait,
 }
 import ./main
 import ./scenes {
-  clear_flag, configure, credentials, logged_in, new_engineer, new_scheduler, report, warm_up,
+  Login, clear_flag, configure, logged_in, new_engineer, new_scheduler, report, warm_up,
   with_server,
 }
 
@@ -18,10 +17,10 @@ test "only an admin manages engineers" {
     (ann, root) = (new_engineer("ann"), logged_in("root"))
     listed = root.get("/engineers")
     expect listed.int_at("engineers.size") == 2 and listed.text_at("engineers.1.name") == "ann"
-    expect root.post("/engineers", credentials("ann")).status() == 409
+    expect root.post("/engineers", Login("ann").body()).status() == 409
 
-    expect anonymous().post("/engineers", credentials("bo")).status() == 401
-    expect ann.post("/engineers", credentials("bo")).status() == 403
+    expect anonymous().post("/engineers", Login("bo").body()).status() == 401
+    expect ann.post("/engineers", Login("bo").body()).status() == 403
     expect ann.get("/engineers").status() == 403
     expect ann.delete("/engineers/{listed.text_at("engineers.0.id")}").status() == 403
   })
@@ -34,7 +33,7 @@ test "a removed engineer is locked out, and the admin can't remove themselves" {
     expect configure(ann, "backup").status() == 200
     expect root.delete("/engineers/{listed.text_at("engineers.1.id")}").status() == 204
     expect configure(ann, "backup").status() == 401
-    expect anonymous().post("/login", credentials("ann")).status() == 401
+    expect Login("ann").send().status() == 401
     expect root.delete("/engineers/{listed.text_at("engineers.0.id")}").status() == 403
   })
 }
@@ -46,7 +45,7 @@ test "an engineer can replace the password that the admin chose, and log out" {
       == 403
     changed = ann.post("/password", `{"password":"ann password","new_password":"only ann knows"}`)
     expect configure(ann, "backup").status() == 401
-    expect anonymous().post("/login", credentials("ann")).status() == 401
+    expect Login("ann").send().status() == 401
 
     renewed = as_user("ann").with_login(changed)
     expect renewed.post("/logout", "").status() == 204
@@ -73,19 +72,12 @@ test "an engineer who's removed as they write either gets it saved or is refused
   })
 }
 
-// Restarts the server with this ADMIN_NAME.
-fn start_as(name: Str) {
-  start(["ADMIN_NAME={name}", "ADMIN_PASSWORD={name} password"])
-}
-
 fn new_admin(name: Str) -> TestClient {
-  start_as(name)
+  Login(name).start_as_admin()
   logged_in(name)
 }
 
-fn account_of(name: Str) -> Text {
-  "/engineers/{anonymous().post("/login", credentials(name)).text_at("id")}"
-}
+fn account_of(name: Str) -> Text { "/engineers/{Login(name).send().text_at("id")}" }
 
 fn names_listed(admin: TestClient) -> List<Text> {
   json.decode<Engineers>(admin.get("/engineers").body).engineers.map(engineer => engineer.name)
@@ -103,19 +95,19 @@ test "a later admin removes an earlier one for good, and what that one did stays
     expect bob.delete(bobs_account).status() == 403
     expect ann.delete(roots_account).status() == 403
 
-    start_as("root")
+    Login("root").start_as_admin()
     expect root.delete(bobs_account).status() == 403
     expect names_listed(bob) == ["root", "ann", "bob"]
     since = checkpoint()
     expect bob.delete(roots_account).status() == 204
     expect since.places_reached(roots_account.trim_prefix("/engineers/")) == [:log]
     expect root.get("/flags").status() == 401
-    expect anonymous().post("/login", credentials("root")).status() == 401
+    expect Login("root").send().status() == 401
 
     power_loss()
-    start_as("root")
+    Login("root").start_as_admin()
     expect root.get("/flags").status() == 401
-    expect anonymous().post("/login", credentials("root")).status() == 401
+    expect Login("root").send().status() == 401
     expect names_listed(bob) == ["ann", "bob"]
 
     expect report(cron, "backup", 5, 1_000).status() == 201
@@ -134,10 +126,10 @@ test "an admin may remove just those who were added before them, whatever the cl
     names: List<Text> = ["root", "zoe", "bob"]
     for name in names {
       move_clock(-48h)
-      start_as(name)
+      Login(name).start_as_admin()
     }
 
-    start_as(each("root", "Zoe"))
+    Login(each("root", "Zoe")).start_as_admin()
     (caller, target) = (each(0..3), each(0..3))
     status = logged_in(names[caller]).delete(account_of(names[target])).status()
     expect status == if target < caller { 204 } else { 403 }
@@ -148,7 +140,7 @@ test "an admin may remove just those who were added before them, whatever the cl
 
 test "a new admin is the latest, though there are now fewer than when the last was added" {
   with_server(() => {
-    start_as("bob")
+    Login("bob").start_as_admin()
     cy = new_admin("cy")
     for name in ["root", "bob"] { expect cy.delete(account_of(name)).status() == 204 }
     di = new_admin("di")
@@ -162,32 +154,35 @@ test "starting with an engineer's name doesn't make them an admin, even if an ad
     _ = new_engineer("ann")
     bob = new_admin("bob")
     expect bob.delete(account_of("root")).status() == 204
-    expect bob.post("/engineers", credentials("root")).status() == 201
+    expect bob.post("/engineers", Login("root").body()).status() == 201
     for name in ["ann", "root"] {
-      start_as(name)
+      Login(name).start_as_admin()
       expect logged_in(name).get("/engineers").status() == 403
     }
   })
 }
 
 // Restarts the server, and returns whether the log has a warning about the admin.
-fn warns_on_start_as(name: Str, password: Str? = none) -> Bool {
+fn warns_on_start_as(admin: Login) -> Bool {
   since = checkpoint()
-  start(["ADMIN_NAME={name}", "ADMIN_PASSWORD={password else "{name} password"}"])
+  admin.start_as_admin()
   since.log_lines().any(line => line.contains("WARNING") and line.contains("admin"))
 }
 
 test "a restart doesn't warn about a working admin's name, but does about any other that's taken" {
   scenarios.run(main.main, autostart: false, () => {
-    for name in ["root", "root", "second", "second", "root"] { expect not warns_on_start_as(name) }
+    for name in ["root", "root", "second", "second", "root"] {
+      expect not warns_on_start_as(Login(name))
+    }
+
     second = logged_in("second")
     expect logged_in("root").delete(account_of("second")).status() == 403
     expect second.delete(account_of("root")).status() == 204
-    expect second.post("/engineers", credentials("ann")).status() == 201
+    expect second.post("/engineers", Login("ann").body()).status() == 201
 
-    expect warns_on_start_as("root")
-    expect anonymous().post("/login", credentials("root")).status() == 401
-    expect warns_on_start_as("ann")
+    expect warns_on_start_as(Login("root"))
+    expect Login("root").send().status() == 401
+    expect warns_on_start_as(Login("ann"))
     expect logged_in("ann").get("/engineers").status() == 403
   })
 }
@@ -197,35 +192,33 @@ type Spelling = plain | capitals | padded
 type StaffChange = start(Person, Spelling) | add_engineer(Person) | remove(Person)
 type StaffChanges = List<StaffChange> where it.size <= 12
 
-fn Person.spelled(self, spelling: Spelling) -> Text {
-  match spelling {
+// However the name is spelled, the password is the same.
+fn Person.login(self, spelling: Spelling = :plain) -> Login {
+  name: Text = match spelling {
     :plain => @name
     :capitals => @name.upper_ascii()
     :padded => " {@name} "
   }
-}
 
-fn Person.log_in(self, spelling: Spelling = :plain) -> Reply {
-  body = json.object().put("name", @spelled(spelling)).put("password", "{@name} password")
-  anonymous().post("/login", body.finish())
+  Login { ..Login(@name), name }
 }
 
 test "a start warns exactly when its name doesn't then log in as an admin" (changes: StaffChanges) {
   set_time_limit(5m)
   with_server(() => {
-    var latest = Person.root.log_in()
+    var latest = Person.root.login().send()
     for change in changes {
       admin = as_user("latest").with_login(latest)
       match change {
         :start(person, spelling) => {
-          has_warned = warns_on_start_as(person.spelled(spelling), "{person.name} password")
-          login = person.log_in(spelling)
-          role = if login.status() == 200 { login.int_at("role") } else { 0 }
+          has_warned = warns_on_start_as(person.login(spelling))
+          reply = person.login(spelling).send()
+          role = if reply.status() == 200 { reply.int_at("role") } else { 0 }
           expect has_warned == (role == 0)
-          if role > latest.int_at("role") { latest = login }
+          if role > latest.int_at("role") { latest = reply }
         }
-        :add_engineer(person) => _ = admin.post("/engineers", credentials(person.name))
-        :remove(person) => if person.log_in().status() == 200 {
+        :add_engineer(person) => _ = admin.post("/engineers", person.login().body())
+        :remove(person) => if person.login().send().status() == 200 {
           _ = admin.delete(account_of(person.name))
         }
       }
@@ -243,8 +236,8 @@ test "admins who act as they're removed either get it saved or are refused" {
       1 => bob.delete(accounts[0])
       2 => bob.delete(accounts[2])
       3 => bob.post("/keys", `{"label":"mine","password":"bob password"}`)
-      4 => bob.post("/engineers", credentials("eve"))
-      else => root.post("/engineers", credentials("mal"))
+      4 => bob.post("/engineers", Login("eve").body())
+      else => root.post("/engineers", Login("mal").body())
     }))
 
     (statuses, names) = (replies.map(reply => reply.status()), names_listed(cy))
@@ -277,7 +270,7 @@ test "a removed admin gets nothing from any route, or from a poll that was waiti
     expect polled.status() == 401
     for (method, pattern) in scenarios.served_routes() {
       if pattern == "/healthz" { continue }
-      expect root.call(method, pattern.replace(":id", "1"), credentials("root")).status() == 401
+      expect root.call(method, pattern.replace(":id", "1"), Login("root").body()).status() == 401
     }
   })
 }

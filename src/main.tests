@@ -4,8 +4,8 @@ import server/access_test { Customer }
 import server/request_search
 import server/scenarios { anonymous, checkpoint }
 import ./scenes {
-  accept_flag, clear_flag, confirm_flag, credentials, logged_in, new_engineer, new_scheduler,
-  report, warm_up, with_server,
+  Login, accept_flag, clear_flag, confirm_flag, logged_in, new_engineer, new_scheduler, report,
+  warm_up, with_server,
 }
 
 with scenarios
@@ -55,7 +55,7 @@ test "no route logs a key, a token or a password, wherever a caller puts it" {
   with_server(() => {
     (root, cron) = (logged_in("root"), new_scheduler())
     key = root.post("/keys", `{"label":"spare","password":"root password"}`).text_at("key")
-    token = anonymous().post("/login", credentials("root")).text_at("token")
+    token = Login("root").send().text_at("token")
     since = checkpoint()
     for secret in [key, token, "a-mistyped-password"] {
       bodies = [

@@ -1,9 +1,7 @@
 // An operator who takes a backup, restores it, and follows README.md. Keep the two in step.
-import json { Json }
-import server/scenarios {
-  Reply, TestClient, anonymous, as_user, main_host, send_sigterm, start, write_file,
-}
+import server/scenarios { TestClient, as_user, main_host, send_sigterm, start, write_file }
 import /test/redo
+import ./scenes { Login }
 
 // Copies the data of the stopped server, and starts it again.
 pub fn take_backup() {
@@ -26,13 +24,6 @@ pub fn repeat_settlements(admin: TestClient, log: [Text]) {
     _ = admin.post("/flags/{settlement.flag}/{settlement.action}", settlement.body())
   }
 }
-
-pub data Login { name: Text, password: Text }
-pub Login is Json
-
-pub fn Login.send(self) -> Reply { anonymous().post("/login", json.encode(self)) }
-
-pub fn Login.start_as_admin(self) { start(["ADMIN_NAME={@name}", "ADMIN_PASSWORD={@password}"]) }
 
 // Returns the path whose DELETE shuts out what this line of the log had ended.
 fn path_to_remove(line: Str) -> Text? {
@@ -62,12 +53,10 @@ fn shut_out(login: Login, log: [Text]) -> TestClient? {
 // The steps up to reopening. `admins` are those who were left, oldest first, with their latest
 // passwords.
 pub fn restore(log: [Text], admins: [Login]) {
-  for admin in admins {
-    start(["DATA=backup", "ADMIN_NAME={admin.name}", "ADMIN_PASSWORD={admin.password}"])
-  }
+  for admin in admins { admin.start_as_admin(["DATA=backup"]) }
 
   admin = shut_out(admins[admins.size - 1], log) else {
-    fresh = Login { name: "never used", password: "never used password" }
+    fresh = Login("never used")
     fresh.start_as_admin()
     shut_out(fresh, log) else panic("a new admin may remove anyone")
   }

@@ -1,9 +1,9 @@
 // Who can get into a restored server, once its operator has followed README.md.
 import json
 import random
-import server/scenarios { Reply, TestClient, anonymous, as_user, checkpoint }
-import ./operator { Login, restore, take_backup }
-import ./scenes { credentials, logged_in, new_engineer, new_scheduler, report, with_server }
+import server/scenarios { TestClient, as_user, checkpoint }
+import ./operator { restore, take_backup }
+import ./scenes { Login, logged_in, new_engineer, new_scheduler, report, with_server }
 
 with scenarios
 
@@ -15,7 +15,7 @@ test "a removed admin, a revoked key and an old password stay shut out after a r
     expect ann.post("/password", `{"password":"ann password","new_password":"only ann knows"}`)
         .status()
       == 200
-    admin = Login { name: "second", password: "second password" }
+    admin = Login("second")
     admin.start_as_admin()
     second = logged_in("second")
     expect second.delete("/keys/{second.get("/keys").text_at("keys.0.id")}").status() == 204
@@ -23,9 +23,7 @@ test "a removed admin, a revoked key and an old password stay shut out after a r
       == 204
 
     restore(since.log_lines(), [admin])
-    for name in ["root", "ann"] {
-      expect anonymous().post("/login", credentials(name)).status() == 401
-    }
+    for name in ["root", "ann"] { expect Login(name).send().status() == 401 }
 
     expect root.get("/flags").status() == 401 and ann.get("/flags").status() == 401
     expect report(cron, "backup", 1, 1_000).status() == 401
@@ -74,7 +72,7 @@ fn Staff.random_step(edit self, edit rng: random.Rng) {
     }
     1..=2 => {
       login = @new_login()
-      expect admin.session.post("/engineers", json.encode(login)).status() == 201
+      expect admin.session.post("/engineers", login.body()).status() == 201
       @people.push(@log_in(login))
     }
     3 => if admin.session.delete("/engineers/{person.id}").status() == 204 {
@@ -109,7 +107,7 @@ test "no password, token or key that had stopped working works again after a res
   set_time_limit(5m)
   with_server(() => {
     var staff = Staff {}, rng = random.new(seed)
-    staff.logins.push(Login { name: "root", password: "root password" })
+    staff.logins.push(Login("root"))
     staff.people.push(staff.log_in(staff.logins[0]))
     for _ in 0..20 { staff.random_step(edit rng) }
     take_backup()

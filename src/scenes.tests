@@ -1,19 +1,31 @@
 // Helpers for the tests that run the real server on a simulated network, disk and clock.
-import json
-import server/scenarios { Reply, TestClient, anonymous, as_user }
+import json { Json }
+import server/scenarios { Reply, TestClient, anonymous, as_user, start }
 import ./main
 
 pub fn with_server(scene: fn()) {
-  scenarios.run(main.main, settings: ["ADMIN_NAME=root", "ADMIN_PASSWORD=root password"], scene)
+  scenarios.run(main.main, settings: Login("root").admin_settings().map(text => text[..]), scene)
 }
 
-pub fn credentials(name: Str) -> Text {
-  json.object().put("name", name).put("password", "{name} password").finish()
+pub data Login { name: Text, password: Text }
+pub Login is Json
+
+// Gives this name its usual password, as in "ann password".
+pub fn Login.new(name: Str) -> Login { Login { name, password: "{name} password" } }
+
+// The body for POST /login or POST /engineers.
+pub fn Login.body(self) -> Text { json.encode(self) }
+
+pub fn Login.send(self) -> Reply { anonymous().post("/login", @body()) }
+
+fn Login.admin_settings(self) -> List<Text> { ["ADMIN_NAME={@name}", "ADMIN_PASSWORD={@password}"] }
+
+// Restarts the server with this as its admin's login. Later starts keep all of these settings.
+pub fn Login.start_as_admin(self, other_settings: [Text] = []) {
+  start(@admin_settings() + other_settings)
 }
 
-pub fn logged_in(name: Str) -> TestClient {
-  as_user(name).with_login(anonymous().post("/login", credentials(name)))
-}
+pub fn logged_in(name: Str) -> TestClient { as_user(name).with_login(Login(name).send()) }
 
 pub fn configure(
   client: TestClient,
@@ -32,7 +44,7 @@ pub fn configure(
 
 // Has the admin add an engineer, and signs them in.
 pub fn new_engineer(name: Str) -> TestClient {
-  expect logged_in("root").post("/engineers", credentials(name)).status() == 201
+  expect logged_in("root").post("/engineers", Login(name).body()).status() == 201
   logged_in(name)
 }
 
