@@ -2,28 +2,18 @@
 import tasks
 import server/scenarios { Reply, TestClient, checkpoint, power_loss, start }
 import ./scenes {
-  accept_flag, clear_flag, configure, confirm_flag, logged_in, new_engineer, new_scheduler, report,
-  report_at, warm_up, with_server,
+  accept_flag, clear_flag, configure, confirm_flag, june, listed, logged_in, new_engineer,
+  new_scheduler, report_at, three_flags, with_server,
 }
 
 with scenarios
-
-// Gives backup a flag on each of January 4 to 6.
-fn three_flags(cron: TestClient) -> List<Reply> {
-  warm_up(cron, "backup")
-  [4, 5, 6].map(day => report(cron, "backup", day, 9_000))
-}
 
 // The events since `ready`, as the start and status of each one's run.
 fn events_since(client: TestClient, ready: Reply) -> List<Text> {
   var events = List<Text>(), position = ready.text_at("next")
   while position != client.get("/events").text_at("next") {
     batch = client.get("/events?after={position}")
-    for i in 0..batch.int_at("events.size") {
-      run = "events.{i}.run"
-      events.push("{batch.text_at("{run}.started_at")} {batch.text_at("{run}.status")}")
-    }
-
+    events += listed(batch, "events", ["run.started_at", "run.status"])
     position = batch.text_at("next")
   }
 
@@ -60,7 +50,8 @@ test "an acceptance takes 1,000 open flags, and no more" {
 
 test "an acceptance needs a reason and a run to go through, even when it's repeated" {
   with_server(() => {
-    (flags, root) = (three_flags(new_scheduler()), logged_in("root"))
+    root = logged_in("root")
+    flags = three_flags(new_scheduler(), root)
     id = flags[1].text_at("id")
     if each(false, true) { expect accept_flag(root, flags[1], flags[1]).status() == 200 }
     ready = root.get("/events")
@@ -81,7 +72,8 @@ test "an acceptance needs a reason and a run to go through, even when it's repea
 
 test "whatever fails, an acceptance is saved whole or not at all" {
   with_server(() => {
-    (flags, root) = (three_flags(new_scheduler()), logged_in("root"))
+    root = logged_in("root")
+    flags = three_flags(new_scheduler(), root)
     ready = root.get("/events")
     reply = simulate(() => accept_flag(root, flags[0], flags[2]))
     whole = flags.map(flag => event_for(flag, "accepted"))
@@ -104,14 +96,14 @@ test "whatever fails, an acceptance is saved whole or not at all" {
 test "when engineers settle the same flags at once, each is settled once" {
   with_server(() => {
     (cron, ann, root) = (new_scheduler(), new_engineer("ann"), logged_in("root"))
-    flags = three_flags(cron)
+    flags = three_flags(cron, root)
     ready = root.get("/events")
     replies = simulate(only: [], () => tasks.map_index(5, i => match i {
       0 => accept_flag(root, flags[0], flags[2])
       1 => clear_flag(ann, flags[1])
       2 => confirm_flag(ann, flags[1])
       3 => accept_flag(ann, flags[2], flags[2], "mine")
-      else => report(cron, "backup", 7, 1_000)
+      else => report_at(cron, "backup", june(7), 60_000)
     }))
 
     (runs, job) = (root.get("/runs?job=backup"), root.get("/job?name=backup"))
@@ -136,7 +128,8 @@ test "when engineers settle the same flags at once, each is settled once" {
     match replies[4].text_at("status") {
       "normal" => expect replies[4].int_at("baseline.runs") == 3
         or (replies[4].int_at("baseline.runs") == 4 and middle == "cleared")
-      "flagged" => expect replies[4].json_at("baseline") == `{"runs":3,"median_ms":9000,"mad_ms":0}`
+      "flagged" =>
+        expect replies[4].json_at("baseline") == `{"runs":3,"median_ms":86000,"mad_ms":2000}`
       else => expect replies[4].text_at("status") == "unscored"
     }
   })
@@ -145,7 +138,8 @@ test "when engineers settle the same flags at once, each is settled once" {
 // An operator repeats these after restoring a backup.
 test "the log has the ids that a confirmation or an acceptance was given, and never a reason" {
   with_server(() => {
-    (flags, root) = (three_flags(new_scheduler()), logged_in("root"))
+    root = logged_in("root")
+    flags = three_flags(new_scheduler(), root)
     ids = flags.map(flag => flag.text_at("id"))
     (since, reason) = (checkpoint(), "payroll leaked")
     expect confirm_flag(root, flags[1], reason).status() == 200

@@ -1,7 +1,8 @@
 import tasks
 import server/scenarios { Reply, TestClient, anonymous, checkpoint, kill, move_clock, start, wait }
 import ./scenes {
-  clear_flag, logged_in, new_engineer, new_scheduler, report, report_at, warm_up, with_server,
+  clear_flag, listed, logged_in, new_engineer, new_scheduler, report, report_at, warm_up,
+  with_server,
 }
 
 with scenarios
@@ -10,9 +11,7 @@ fn resume(client: TestClient, batch: Reply) -> Reply {
   client.get("/events?after={batch.text_at("next")}")
 }
 
-fn runs_in(batch: Reply) -> List<Text> {
-  List.filled_by(batch.int_at("events.size"), i => batch.json_at("events.{i}.run"))
-}
+fn runs_in(batch: Reply) -> List<Text> { listed(batch, "events", ["run"]) }
 
 // Takes the step while the client is waiting for news. Returns the batch and the step's reply.
 fn while_waiting(

@@ -1,7 +1,7 @@
 // An operator who takes a backup, restores it, and follows README.md. Keep the two in step.
 import server/scenarios { TestClient, as_user, main_host, send_sigterm, start, write_file }
 import /test/redo
-import ./scenes { Login }
+import ./scenes { Login, listed }
 
 // Copies the data of the stopped server, and starts it again.
 pub fn take_backup() {
@@ -19,7 +19,7 @@ pub fn start_on_backup() { start(["DATA=backup"]) }
 pub fn repeat_settlements(admin: TestClient, log: [Text]) {
   page = admin.get("/flags?limit=200")
   expect page.json_at("next") == "null"
-  open = List.filled_by(page.int_at("flags.size"), i => page.text_at("flags.{i}.id"))
+  open = listed(page, "flags", ["id"])
   for settlement in redo.settlements(log, open) {
     _ = admin.post("/flags/{settlement.flag}/{settlement.action}", settlement.body())
   }

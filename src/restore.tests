@@ -6,21 +6,15 @@ import server/scenarios { Reply, TestClient, checkpoint }
 import /test/redo
 import ./operator { repeat_settlements, start_on_backup, take_backup }
 import ./scenes {
-  accept_flag, configure, confirm_flag, logged_in, new_engineer, new_scheduler, report, report_june,
-  with_server,
+  accept_flag, configure, confirm_flag, listed, logged_in, new_engineer, new_scheduler, report,
+  three_flags, with_server,
 }
 
 with scenarios
 
-// Gives backup a flag on each of June 4 to 6.
-fn three_flags(cron: TestClient, root: TestClient) -> List<Reply> {
-  report_june(cron, root, "backup", [59_000, 60_000, 61_000, 84_000, 300_000, 86_000])[3..]
-}
-
 // Oldest start first.
 fn statuses(client: TestClient) -> List<Text> {
-  flags = client.get("/flags?include_cleared=true")
-  List.filled_by(flags.int_at("flags.size"), i => flags.text_at("flags.{i}.status")).reversed()
+  listed(client.get("/flags?include_cleared=true"), "flags", ["status"]).reversed()
 }
 
 test "an incident that was confirmed just as its range was accepted is confirmed after a restore" {

@@ -74,6 +74,9 @@ pub fn warm_up(scheduler: TestClient, job: Str, window: Int = 30) {
   }
 }
 
+// 02:00 UTC on this day of June 2026, as the server writes it.
+pub fn june(day: Int) -> Text { "2026-06-{day.zero_pad(2)}T02:00:00.000Z" }
+
 // Gives a job a window of 5, and a run of each duration, on the days from June 1, 2026.
 pub fn report_june(
   scheduler: TestClient,
@@ -82,9 +85,13 @@ pub fn report_june(
   durations_ms: [Int],
 ) -> List<Reply> {
   expect configure(engineer, job, window: 5).status() == 200
-  List.filled_by(durations_ms.size, i => {
-    report_at(scheduler, job, "2026-06-{(i + 1).zero_pad(2)}T02:00:00Z", durations_ms[i])
-  })
+  List.filled_by(durations_ms.size, i => report_at(scheduler, job, june(i + 1), durations_ms[i]))
+}
+
+// Gives backup a baseline with a median of 60 s and a MAD of 1 s, and then a flag on each of June 4
+// to 6. Returns those three.
+pub fn three_flags(scheduler: TestClient, engineer: TestClient) -> List<Reply> {
+  report_june(scheduler, engineer, "backup", [59_000, 60_000, 61_000, 84_000, 300_000, 86_000])[3..]
 }
 
 // Clears the run that `reported` is the reply about.
@@ -105,4 +112,11 @@ pub fn accept_flag(
 ) -> Reply {
   body = json.object().put("reason", reason).put("through", through.text_at("id")).finish()
   client.post("/flags/{reported.text_at("id")}/accept", body)
+}
+
+// These fields of each item of a reply's list, with a space between fields.
+pub fn listed(reply: Reply, list: Str, fields: [Str]) -> List<Text> {
+  List.filled_by(reply.int_at("{list}.size"), i => {
+    fields.map(field => reply.text_at("{list}.{i}.{field}")).join(" ")
+  })
 }

@@ -2,16 +2,14 @@
 import csv
 import server/scenarios { Reply, TestClient, kill, start }
 import ./scenes {
-  accept_flag, clear_flag, configure, confirm_flag, logged_in, new_scheduler, report_at,
-  with_server,
+  accept_flag, clear_flag, configure, confirm_flag, june, listed, logged_in, new_scheduler,
+  report_at, with_server,
 }
 
 with scenarios
 
 // `backup` has the replies to that job's reports, by their day of June.
 data Story { root: TestClient, cron: TestClient, backup: Map<Int, Reply> = Map() }
-
-fn june(day: Int) -> Text { "2026-06-{day.zero_pad(2)}T02:00:00.000Z" }
 
 fn Story.report(edit self, day: Int, duration_ms: Int) -> Text {
   @backup[day] = report_at(@cron, "backup", june(day), duration_ms)
@@ -20,13 +18,6 @@ fn Story.report(edit self, day: Int, duration_ms: Int) -> Text {
 
 fn baseline(runs: Int, median_ms: Int, mad_ms: Int) -> Text {
   "\{\"runs\":{runs},\"median_ms\":{median_ms},\"mad_ms\":{mad_ms}}"
-}
-
-// These fields of each item of a list, with a space between fields.
-fn listed(reply: Reply, list: Str, fields: [Str]) -> List<Text> {
-  List.filled_by(reply.int_at("{list}.size"), i => {
-    fields.map(field => reply.json_at("{list}.{i}.{field}").replace("\"", "")).join(" ")
-  })
 }
 
 fn Story.position(self) -> Text { @root.get("/events").text_at("next") }

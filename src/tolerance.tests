@@ -1,13 +1,11 @@
 // The story of a steady job that's given a tolerance. test/upgrade_tolerance.stet has old data.
 import csv
 import server/scenarios { Reply, TestClient, kill, start }
-import ./scenes { configure, logged_in, new_scheduler, report_at, with_server }
+import ./scenes { configure, june, logged_in, new_scheduler, report_at, with_server }
 
 with scenarios
 
 data Story { root: TestClient, cron: TestClient }
-
-fn june(day: Int) -> Text { "2026-06-{day.zero_pad(2)}T02:00:00.000Z" }
 
 fn Story.report(self, job: Str, day: Int, duration_ms: Int) -> Reply {
   report_at(@cron, job, june(day), duration_ms)
