@@ -1,9 +1,9 @@
-import csv
 import tasks
 import server/saved_state
 import server/scenarios {
   Reply, TestClient, anonymous, as_user, checkpoint, move_clock, power_loss, run_command, wait,
 }
+import /test/sheet { Sheet }
 import ./main
 import ./scenes {
   Login, clear_flag, configure, logged_in, new_engineer, new_scheduler, report, warm_up,
@@ -111,8 +111,8 @@ test "a later admin removes an earlier one for good, and what that one did stays
     expect names_listed(bob) == ["ann", "bob"]
 
     expect report(cron, "backup", 5, 1_000).status() == 201
-    sheet = csv.rows(ann.get("/flags.csv?from=2027-01-04&to=2027-01-04").body, ',')
-    expect sheet.map(row => row[9]) == ["cleared_by", "root"]
+    sheet = Sheet(ann.get("/flags.csv?from=2027-01-04&to=2027-01-04").body)
+    expect sheet.column("cleared_by") == ["root"]
 
     cy = new_admin("cy")
     expect bob.delete(account_of("cy")).status() == 403

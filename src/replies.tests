@@ -1,9 +1,9 @@
 // Plays generated histories on the real server and on the plain model, and compares all that a
 // client is sent: each reply, every page of every list, the feed and the spreadsheet.
-import csv
 import json { Json }
 import random
 import server/scenarios { Reply, TestClient, move_clock, power_loss, start }
+import /test/sheet { Sheet }
 import ./model { Model, Run }
 import ./scenes { configure, logged_in, new_engineer, new_scheduler, report_at, with_server }
 
@@ -167,12 +167,12 @@ fn date_of(moment: Moment) -> Text { "{moment}".first_bytes(10) }
 
 fn World.export(self, first: Int, days: Int) {
   (from, to) = (date_of(moment_of(first, :noon)), date_of(moment_of(first + days - 1, :noon)))
-  rows = csv.rows(@get("/flags.csv?from={from}&to={to}").body, ',')
+  sheet = Sheet(@get("/flags.csv?from={from}&to={to}").body)
   due = @plain.runs_where(run => {
     run.status is not :unscored | :normal and from <= date_of(run.started_at) <= to
   })
 
-  expect rows[1..].map(row => row.join("|")) == due.map(run => row_for(run))
+  expect sheet.rows.map(row => row.join("|")) == due.map(run => row_for(run))
 }
 
 fn World.take_step(edit self, step: Step) {

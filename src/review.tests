@@ -1,5 +1,6 @@
 import tasks
 import server/scenarios { Reply, TestClient, anonymous }
+import /test/sheet { Sheet }
 import ./scenes {
   clear_flag, configure, confirm_flag, logged_in, new_engineer, new_scheduler, report, report_at,
   warm_up, with_server,
@@ -9,8 +10,6 @@ with scenarios
 
 const week: Str = "/flags.csv?from=2027-01-04&to=2027-01-10"
 
-fn rows_of(reply: Reply) -> List<List<Text>> { csv.rows(reply.body.trim_prefix("\u{feff}"), ',') }
-
 test "the sheet has open and cleared flags, with the numbers behind each" {
   with_server(() => {
     (cron, root) = (new_scheduler(), logged_in("root"))
@@ -19,11 +18,13 @@ test "the sheet has open and cleared flags, with the numbers behind each" {
     expect report(cron, "backup", 7, 1_000).text_at("status") == "normal"
     cleared_at = clear_flag(root, slow).text_at("cleared_at")
 
-    sheet = root.get(week)
-    expect sheet.header("content-type") == "text/csv; charset=utf-8"
-    expect sheet.header("content-disposition").contains("flags-2027-01-04-to-2027-01-10.csv")
-    expect rows_of(sheet).map(row => row.join("|")) == [
-      "job|started_at|status|duration_ms|median_ms|mad_ms|mads_from_median|threshold|baseline_runs|cleared_by|cleared_at|run_id|confirmed_by|confirmed_at|reason",
+    reply = root.get(week)
+    expect reply.header("content-type") == "text/csv; charset=utf-8"
+    expect reply.header("content-disposition").contains("flags-2027-01-04-to-2027-01-10.csv")
+    sheet = Sheet(reply.body)
+    expect sheet.header.join("|")
+      == "job|started_at|status|duration_ms|median_ms|mad_ms|mads_from_median|threshold|baseline_runs|cleared_by|cleared_at|run_id|confirmed_by|confirmed_at|reason"
+    expect sheet.rows.map(row => row.join("|")) == [
       "backup|2027-01-05T02:00:00.000Z|cleared|9000|1000|10|800.00|5.00|3|root|{cleared_at}|'{slow.text_at("id")}|||",
       "backup|2027-01-06T02:00:00.000Z|flagged|15|1000|10|98.50|5.00|3|||'{fast.text_at("id")}|||",
     ]
@@ -41,10 +42,10 @@ test "a period covers both of its days in full, and every job that starts at the
       }
     }
 
-    expect rows_of(root.get(week))[1..].map(row => row[1]) == [first, first, last, last]
-    expect rows_of(root.get("/flags.csv?from=2027-01-11&to=2027-01-11")).size == 3
-    expect rows_of(root.get("/flags.csv?from=2027-01-12&to=2027-01-18")).size == 1
-    expect rows_of(root.get("/flags.csv?from=0000-01-01&to=9999-12-31")).size == 9
+    expect Sheet(root.get(week).body).column("started_at") == [first, first, last, last]
+    expect Sheet(root.get("/flags.csv?from=2027-01-11&to=2027-01-11").body).rows.size == 2
+    expect Sheet(root.get("/flags.csv?from=2027-01-12&to=2027-01-18").body).rows.size == 0
+    expect Sheet(root.get("/flags.csv?from=0000-01-01&to=9999-12-31").body).rows.size == 8
   })
 }
 
@@ -57,7 +58,7 @@ fn add_tied_flags(cron: TestClient, moments: Int) -> List<Text> {
   })
 }
 
-fn ids_in(sheet: Reply) -> List<Text> { rows_of(sheet)[1..].map(row => row[Int(Column.run_id)]) }
+fn ids_in(download: Reply) -> List<Text> { Sheet(download.body).column("run_id") }
 
 test "a sheet has each flag once, though its pieces end in ties and flags arrive meanwhile" {
   set_time_limit(5m)
@@ -115,8 +116,9 @@ test "a job's name can't run as a formula, and a MAD of zero leaves the ratio bl
     (cron, job) = (new_scheduler(), `=HYPERLINK("x", "y")`)
     for day in 1..=10 { _ = report(cron, job, day, 60) }
     _ = report(cron, job, 11, 61)
-    row = rows_of(logged_in("root").get("/flags.csv?from=2027-01-01&to=2027-01-31"))[1]
-    expect row[0] == "'{job}" and row[3..7].join("|") == "61|60|0|"
+    sheet = Sheet(logged_in("root").get("/flags.csv?from=2027-01-01&to=2027-01-31").body)
+    expect sheet.column("job") == ["'{job}"]
+    expect sheet.columns(["duration_ms", "median_ms", "mad_ms", "mads_from_median"]) == ["61|60|0|"]
   })
 }
 
@@ -126,9 +128,10 @@ test "a reason and its engineer's name are guarded as a job's name is" {
     engineer = new_engineer("007")
     warm_up(cron, text)
     confirmed = confirm_flag(engineer, report(cron, text, 4, 9_000), text)
-    row = rows_of(engineer.get(week))[1]
-    expect row[0] == "'{text}"
-    expect row[12..].join("|") == "'007|{confirmed.text_at("confirmed_at")}|'{text}"
+    sheet = Sheet(engineer.get(week).body)
+    expect sheet.column("job") == ["'{text}"]
+    expect sheet.columns(["confirmed_by", "confirmed_at", "reason"])
+      == ["'007|{confirmed.text_at("confirmed_at")}|'{text}"]
   })
 }
 

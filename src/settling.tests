@@ -1,6 +1,6 @@
 // One job's story, from an incident and a lasting change to the weekly review.
-import csv
 import server/scenarios { Reply, TestClient, kill, start }
+import /test/sheet { Sheet }
 import ./scenes {
   accept_flag, clear_flag, configure, confirm_flag, june, listed, logged_in, new_scheduler,
   report_at, with_server,
@@ -108,9 +108,9 @@ fn Story.accept_an_earlier_change(self) {
 fn Story.review_after_a_restart(self) {
   kill()
   start([])
-  rows = csv.rows(@root.get("/flags.csv?from=2026-06-04&to=2026-06-09").body, ',')[1..]
-  expect rows.map(row => row[2]) == ["accepted", "confirmed", "accepted", "cleared", "flagged"]
-  expect rows.map(row => row[14]) == ["new index", "'=disk full", "new index", "", ""]
+  sheet = Sheet(@root.get("/flags.csv?from=2026-06-04&to=2026-06-09").body)
+  expect sheet.column("status") == ["accepted", "confirmed", "accepted", "cleared", "flagged"]
+  expect sheet.column("reason") == ["new index", "'=disk full", "new index", "", ""]
 
   events =
     listed(@root.get("/events?after=0"), "events", ["run.started_at", "run.status", "run.reason"])

@@ -1,6 +1,6 @@
 // The story of a steady job that's given a tolerance. test/upgrade_tolerance.stet has old data.
-import csv
 import server/scenarios { Reply, TestClient, kill, start }
+import /test/sheet { Sheet }
 import ./scenes { configure, june, logged_in, new_scheduler, report_at, with_server }
 
 with scenarios
@@ -42,8 +42,8 @@ fn Story.flag_runs_past_the_tolerance(self) {
   expect verdict(@report("index", 5, 603_051)) == "flagged 30.01 3000"
   expect verdict(@report("index", 6, 597_049)) == "flagged 30.01 3000"
   expect verdict(@report("index", 7, 597_050)) == "normal 30.00 3000"
-  rows = csv.rows(@root.get("/flags.csv?from=2026-06-01&to=2026-06-07").body, ',')
-  expect rows[1..].map(row => row[1]) == [june(5), june(6)]
+  sheet = Sheet(@root.get("/flags.csv?from=2026-06-01&to=2026-06-07").body)
+  expect sheet.column("started_at") == [june(5), june(6)]
 }
 
 fn Story.leave_a_wider_threshold_alone(self) {

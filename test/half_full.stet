@@ -1,9 +1,9 @@
 // A server whose runs take about half of its memory can still export them, even while
 // other downloads have stalled.
-import csv
 import tasks
 import web
 import ./served { longest_ms, report }
+import ./sheet { Sheet }
 
 const job = "\"".repeat(200)
 const schedulers = 50
@@ -27,7 +27,7 @@ fn main() {
   // The sheet is far larger than a socket's buffers, so these stay under way.
   var stalled = List<web.Call>()
   for _ in 1..max_downloads { stalled.push(engineer.open(path, whole)) }
-  if csv.rows(engineer.request(path, whole).text(), ',').size != 1 + schedulers * flags_each {
+  if Sheet(engineer.request(path, whole).text()).rows.size != schedulers * flags_each {
     panic("the sheet doesn't have every flag")
   }
 

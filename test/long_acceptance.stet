@@ -1,11 +1,11 @@
 // Makes the largest acceptance on the built server: 1,000 flags among many other runs, with the
 // longest name and reason. Then kills the server, and scores runs with the largest minimum history.
-import csv
 import exec
 import json { Json }
 import tasks
 import web
 import ./served { longest_ms, report }
+import ./sheet { Sheet }
 
 data Run is Json { id: Text }
 data Page is Json { flags: List<Run> }
@@ -44,10 +44,11 @@ fn main() {
 
   _ = exec.stop(server, :kill, 0s)
   server = served.start()
-  rows = csv.rows(engineer.get("/flags.csv?from=1970-01-01&to=1970-01-01").text(), ',')[1..]
+  sheet = Sheet(engineer.get("/flags.csv?from=1970-01-01&to=1970-01-01").text())
+  rows = sheet.columns(["status", "reason"])
   if rows.size != 1 + flags
-      or rows[0][2] != "flagged"
-      or not rows[1..].all(row => row[2] == "accepted" and row[14] == reason) {
+      or rows[0] != "flagged|"
+      or not rows[1..].all(row => row == "accepted|{reason}") {
     panic("the acceptance wasn't saved whole")
   }
 

@@ -1,10 +1,10 @@
 // Checks the built server on real sockets and files, with the longest name, the largest window, the
 // longest duration and the largest tolerance.
-import csv
 import exec
 import json { Json }
 import tasks
 import ./served { longest_ms, report }
+import ./sheet { Sheet }
 
 data Baseline is Json { runs: Int, median_ms: Int, mad_ms: Int }
 data Job is Json { runs: Int, baseline: Baseline }
@@ -39,8 +39,8 @@ fn main() {
 
   if engineer.get_json<Job>("/job?name={job}") != expected { panic("the job's history is wrong") }
 
-  sheet = engineer.get("/flags.csv?from=1970-01-01&to=1970-12-31").text()
-  if csv.rows(sheet, ',').size != 1 + slow_runs { panic("the sheet doesn't have every flag") }
+  sheet = Sheet(engineer.get("/flags.csv?from=1970-01-01&to=1970-12-31").text())
+  if sheet.rows.size != slow_runs { panic("the sheet doesn't have every flag") }
 
   settings = `{"threshold":5,"window":1000,"min_history":1000,"tolerance_ms":1000000000000}`
   served.configure(engineer, job, settings)
