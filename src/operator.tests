@@ -20,8 +20,8 @@ pub fn repeat_settlements(admin: TestClient, log: [Text]) {
   page = admin.get("/flags?limit=200")
   expect page.json_at("next") == "null"
   open = listed(page, "flags", ["id"])
-  for settlement in redo.settlements(log, open) {
-    _ = admin.post("/flags/{settlement.flag}/{settlement.action}", settlement.body())
+  for request in redo.requests(log, open) {
+    _ = admin.post("/flags/{request.flag}/{request.action}", request.body())
   }
 }
 

@@ -93,13 +93,8 @@ fn random_step(
   at = rng.below(runs.size)
   (flag, through) = (runs[at].id, runs[at + rng.below(runs.size - at)].id)
   action = ["clear", "confirm", "accept", "accept"][rng.below(4)]
-  settlement = redo.Settlement {
-    flag,
-    action,
-    through: if action == "accept" { through } else { none },
-  }
-
-  _ = root.post("/flags/{flag}/{action}", settlement.body())
+  request = redo.Request { flag, action, through: if action == "accept" { through } else { none } }
+  _ = root.post("/flags/{flag}/{action}", request.body())
   if action == "accept" and runs[at].status == "flagged" { [flag, through] } else { [] }
 }
 

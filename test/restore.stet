@@ -5,11 +5,10 @@ import json { Json }
 import tasks
 import web
 import ./redo
-import ./served { report }
+import ./served { Baseline, report }
 
 data Run is Json { id: Text, job: Text, status: Text }
 data FlagPage is Json { flags: List<Run>, next: Text? }
-data Baseline is Json { runs: Int, median_ms: Int, mad_ms: Int }
 data Job is Json { baseline: Baseline, baseline_from: Moment? }
 
 // For each of the two races.
@@ -69,8 +68,8 @@ fn main() {
   server = served.start()
   if all_flags(engineer) != open { panic("the backup wasn't restored") }
   log = io.read_text("log").lines().map(line => "{line}")
-  for settlement in redo.settlements(log, open.map(flag => flag.id)) {
-    _ = served.settle(engineer, settlement.flag, settlement.action, settlement.body())
+  for request in redo.requests(log, open.map(flag => flag.id)) {
+    _ = served.settle(engineer, request.flag, request.action, request.body())
   }
 
   if all_flags(engineer) != flags { panic("a flag doesn't have the status that it had") }

@@ -3,10 +3,9 @@
 import exec
 import json { Json }
 import tasks
-import ./served { longest_ms, report }
+import ./served { Baseline, longest_ms, report }
 import ./sheet { Sheet }
 
-data Baseline is Json { runs: Int, median_ms: Int, mad_ms: Int }
 data Job is Json { runs: Int, baseline: Baseline }
 
 const job = "j".repeat(200)

@@ -13,6 +13,9 @@ data Report is Json { job: Text, started_at: Moment, duration_ms: Int }
 data Run is Json { status: Text }
 data LastingChange is Json { reason: Text, through: Text }
 
+pub data Baseline { runs: Int, median_ms: Int, mad_ms: Int }
+pub Baseline is Json
+
 pub const longest_ms = 1_000_000_000_000
 
 const admin = Login { name: "root", password: "a long password" }
@@ -60,8 +63,7 @@ pub fn configure(engineer: web.Client, job: Str, policy: Str) {
 
 // Reports a run that started this long after 1970 began, and returns its status.
 pub fn report(scheduler: web.Client, job: Str, start_time: Duration, duration_ms: Int) -> Text {
-  body = json.encode(Report { job, started_at: Moment.epoch() + start_time, duration_ms })
-  scheduler.post_json<Run>("/runs", body).status
+  try_report(scheduler, job, start_time, duration_ms) else panic("the server is full")
 }
 
 // Like `report`, but returns none if the server is too full to save the run.

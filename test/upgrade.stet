@@ -4,7 +4,7 @@
 // 59, 60 and 61 s. June 4 to 7 took 84, 300, 86 and 85 s and were flagged, and root cleared June 7.
 import io
 import json { Json }
-import ./served
+import ./served { Baseline }
 
 const old_files = embed "old_data/"
 
@@ -13,7 +13,6 @@ const position: Str = "06647cf9618c903814d2c835cf5c5e06"
 
 data Run is Json { id: Text, status: Text, cleared_by: Text?, reason: Text? }
 data Runs is Json { runs: List<Run> }
-data Baseline is Json { runs: Int, median_ms: Int, mad_ms: Int }
 data Job is Json { baseline: Baseline }
 data Event is Json { id: Text, run: Run }
 data Batch is Json { events: List<Event>, next: Text }
