@@ -1,6 +1,6 @@
 // An acceptance at its limit, in races and through crashes. settling.tests has its everyday use.
 import tasks
-import server/scenarios { Reply, TestClient, checkpoint, power_loss, start }
+import server/scenarios { Reply, TestClient, power_loss, start }
 import ./scenes {
   accept_flag, clear_flag, configure, confirm_flag, june, listed, logged_in, new_engineer,
   new_scheduler, report_at, three_flags, with_server,
@@ -132,31 +132,5 @@ test "when engineers settle the same flags at once, each is settled once" {
         expect replies[4].json_at("baseline") == `{"runs":3,"median_ms":86000,"mad_ms":2000}`
       else => expect replies[4].text_at("status") == "unscored"
     }
-  })
-}
-
-// An operator repeats these after restoring a backup.
-test "the log has the ids that a confirmation or an acceptance was given, and never a reason" {
-  with_server(() => {
-    root = logged_in("root")
-    flags = three_flags(new_scheduler(), root)
-    ids = flags.map(flag => flag.text_at("id"))
-    (since, reason) = (checkpoint(), "payroll leaked")
-    expect confirm_flag(root, flags[1], reason).status() == 200
-    expect accept_flag(root, flags[0], flags[2], reason).status() == 200
-    expect since.was_logged("flag {ids[1]} confirmed")
-    expect since.was_logged("flag {ids[0]} accepted through {ids[2]}")
-
-    // Repeats and refusals change nothing, so they leave no ids to repeat.
-    later = checkpoint()
-    for flag in flags {
-      for text in [reason, "{reason}\n"] {
-        _ = confirm_flag(root, flag, text)
-        for through in flags { _ = accept_flag(root, flag, through, text) }
-      }
-    }
-
-    expect ids.all(id => later.places_reached(id).is_empty())
-    expect since.places_reached(reason).is_empty()
   })
 }

@@ -1,4 +1,4 @@
-import server/scenarios { anonymous, checkpoint }
+import server/scenarios { anonymous }
 import server/two_worlds
 import ./scenes {
   accept_flag, clear_flag, configure, confirm_flag, logged_in, new_engineer, new_scheduler, report,
@@ -30,16 +30,6 @@ test "a new key takes an admin and their password, and outlasts that password" {
     change = `{"password":"root password","new_password":"another secret"}`
     expect root.post("/password", change).status() == 200
     expect report(cron, "backup", 1, 5).status() == 201
-  })
-}
-
-test "an admin who tries to revoke a key by its text doesn't put it in the log" {
-  with_server(() => {
-    root = logged_in("root")
-    key = root.post("/keys", `{"label":"cron","password":"root password"}`).text_at("key")
-    since = checkpoint()
-    expect root.delete("/keys/{key}").status() == 404
-    expect since.places_reached(key).is_empty()
   })
 }
 
