@@ -275,7 +275,7 @@ stop short of HTTP: reading a request, knowing its caller, and writing JSON or C
   generated histories with a shuffled log, and after 1,000 races on the built server.
 - That those steps shut out every password, token and key that had been changed, logged out of, removed
   or revoked, on generated histories. The tests follow a copy of the steps, in src/operator.tests.
-- That data from before flags could be confirmed or accepted still opens (test/upgrade.stet), and that
+- That data from before flags could be confirmed or accepted still opens (test/upgrade_confirm_accept.stet), and that
   data from before tolerances opens with 0 on its jobs and scored runs (test/upgrade_tolerance.stet).
 - That the built server takes the largest window and the largest acceptance, exports 270,000 flags in
   a sheet of over 128 MiB, and still exports when it's short of memory or other downloads have

@@ -28,7 +28,7 @@ fn while_waiting(
   )
 }
 
-test "new flags and clearances are sent as they happen, and nothing else is" {
+test "a flag and its clearance are sent as they happen, and a repeat or a normal run isn't" {
   with_server(() => {
     (cron, root) = (new_scheduler(), logged_in("root"))
     warm_up(cron, "backup")

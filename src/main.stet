@@ -14,8 +14,8 @@ import ./feed
 import ./flags
 import ./jobs
 import ./reports
-import ./review
 import ./scheduler_keys
+import ./spreadsheet
 import ./state { database }
 
 fn add_routes(edit router: http.Router<Text>) {
@@ -24,8 +24,8 @@ fn add_routes(edit router: http.Router<Text>) {
   flags.add_routes(edit router)
   jobs.add_routes(edit router)
   reports.add_routes(edit router)
-  review.add_routes(edit router)
   scheduler_keys.add_routes(edit router)
+  spreadsheet.add_routes(edit router)
   router.health("/healthz", () => true)
 }
 

@@ -1,4 +1,5 @@
-// Starts on old_data/, which was saved by the last build whose flags could only be cleared.
+// Starts on before_confirm_accept/, which was saved by the last build whose flags could only be
+// cleared.
 //
 // Its job backup has a threshold of 5, a window of 5 and a minimum history of 3. June 1 to 3 took
 // 59, 60 and 61 s. June 4 to 7 took 84, 300, 86 and 85 s and were flagged, and root cleared June 7.
@@ -6,7 +7,7 @@ import io
 import json { Json }
 import ./served { Baseline }
 
-const old_files = embed "old_data/"
+const old_files = embed "before_confirm_accept/"
 
 // What that build told a new dashboard, after the clearance.
 const position: Str = "06647cf9618c903814d2c835cf5c5e06"
