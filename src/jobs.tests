@@ -1,6 +1,9 @@
 import tasks
 import server/scenarios { anonymous }
-import ./scenes { configure, logged_in, new_scheduler, report, warm_up, with_server }
+import ./scenes {
+  configure, june, listed, logged_in, new_scheduler, report, report_at, report_june, warm_up,
+  with_server,
+}
 
 with scenarios
 
@@ -103,6 +106,21 @@ test "jobs are listed by name, whether they were configured or reported" {
     second = root.get("/jobs?cursor={first.text_at("next")}")
     expect second.json_at("jobs.0.settings")
       == `{"threshold":5.00,"window":30,"min_history":10,"tolerance_ms":0}`
+  })
+}
+
+test "a name in another case, or with a space at its end, is another job" {
+  with_server(() => {
+    (cron, root) = (new_scheduler(), logged_in("root"))
+    _ = report_june(cron, root, "backup", [59_000, 60_000, 61_000])
+    for job in ["Backup", "backup "] {
+      expect report_at(cron, job, june(4), 300_000).text_at("status") == "unscored"
+      expect root.get("/job?name={job.percent_encode()}").json_at("settings")
+        == `{"threshold":5.00,"window":30,"min_history":10,"tolerance_ms":0}`
+    }
+
+    expect listed(root.get("/jobs"), "jobs", ["name"]) == ["Backup", "backup", "backup "]
+    expect listed(root.get("/jobs"), "jobs", ["runs"]) == ["1", "3", "1"]
   })
 }
 

@@ -1,6 +1,6 @@
 import tasks
 import server/scenarios
-import ./scenes { new_scheduler, report, report_at, warm_up, with_server }
+import ./scenes { logged_in, new_scheduler, report, report_at, report_june, warm_up, with_server }
 
 with scenarios
 
@@ -25,6 +25,22 @@ test "a repeated report is saved once, and one that disagrees is refused" {
     expect again.status() == 200 and again.body == first.body
     expect report(cron, "backup", 1, 501).status() == 409
     expect report(cron, "etl", 1, 501).status() == 201
+  })
+}
+
+test "starts in the same microsecond are one run, and a second duration for it isn't scored" {
+  with_server(() => {
+    (cron, root) = (new_scheduler(), logged_in("root"))
+    _ = report_june(cron, root, "backup", [59_000, 60_000, 61_000])
+    first = report_at(cron, "backup", "2026-06-04T02:00:00.0000019Z", 60_000)
+    expect first.status() == 201 and first.text_at("started_at") == "2026-06-04T02:00:00.000001Z"
+
+    again = report_at(cron, "backup", "2026-06-04T02:00:00.0000011Z", 60_000)
+    expect again.status() == 200 and again.body == first.body
+    slow = report_at(cron, "backup", "2026-06-04T02:00:00.0000011Z", 900_000)
+    expect slow.status() == 409 and slow.text_at("error") == "already_reported"
+    expect root.get("/job?name=backup").int_at("runs") == 4
+    expect root.get("/events?after=0").int_at("events.size") == 0
   })
 }
 

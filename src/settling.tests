@@ -1,10 +1,10 @@
 // Clearing, confirming and accepting flags. log.tests has the lines that they leave in the log.
 import json
 import tasks
-import server/scenarios { Reply, TestClient, anonymous, kill, power_loss, start }
+import server/scenarios { Reply, TestClient, anonymous, checkpoint, kill, power_loss, start }
 import /test/sheet { Sheet }
 import ./scenes {
-  accept_flag, clear_flag, configure, confirm_flag, june, listed, logged_in, new_engineer,
+  Login, accept_flag, clear_flag, configure, confirm_flag, june, listed, logged_in, new_engineer,
   new_scheduler, report, report_at, report_june, three_flags, warm_up, with_server,
 }
 
@@ -299,6 +299,63 @@ test "when engineers settle the same flags at once, each is settled once" {
         expect replies[4].json_at("baseline") == `{"runs":3,"median_ms":86000,"mad_ms":2000}`
       else => expect replies[4].text_at("status") == "unscored"
     }
+  })
+}
+
+// Repeats and refusals.
+
+fn refusal(reply: Reply) -> Text { "{reply.status()} {reply.text_at("error")}" }
+
+test "a refusal says why, and a bad through comes before a conflict" {
+  with_server(() => {
+    (cron, root) = (new_scheduler(), logged_in("root"))
+    [_, june_2, unscored, open, confirmed] = report_june(cron, root, "backup", [
+      59_000, 60_000, 61_000, 84_000, 300_000,
+    ]) else panic("there are five runs")
+    expect confirm_flag(root, confirmed).status() == 200
+
+    expect refusal(clear_flag(root, unscored)) == "409 not_flagged"
+    expect refusal(confirm_flag(root, unscored)) == "409 not_flagged"
+    expect refusal(accept_flag(root, unscored, open)) == "409 not_flagged"
+    expect refusal(clear_flag(root, confirmed)) == "409 already_settled"
+    expect refusal(accept_flag(root, confirmed, confirmed)) == "409 already_settled"
+    expect refusal(accept_flag(root, unscored, june_2)) == "400 bad_through"
+    expect refusal(accept_flag(root, confirmed, june_2)) == "400 bad_through"
+    expect root.get("/flags").json_at("flags") == "[{open.body}]"
+  })
+}
+
+test "a second clearance gets the first one's reply, and adds no event and no line to the log" {
+  with_server(() => {
+    (cron, ann, root) = (new_scheduler(), new_engineer("ann"), logged_in("root"))
+    since = checkpoint()
+    flag = report_june(cron, root, "backup", [59_000, 60_000, 61_000, 70_000])[3]
+    (first, second) = (clear_flag(root, flag), clear_flag(ann, flag))
+    expect second.status() == 200 and second.body == first.body
+    expect second.text_at("cleared_by") == "root"
+    expect confirm_flag(ann, flag).status() == 409
+    expect listed(root.get("/events?after=0"), "events", ["run.status"]) == ["flagged", "cleared"]
+
+    (id, roots_id) = (flag.text_at("id"), Login("root").send().text_at("id"))
+    lines = since.log_lines().filter(line => line.contains(id))
+    expect lines.size == 1 and lines[0].ends_with("flag {id} cleared by {roots_id}")
+  })
+}
+
+test "a repeated acceptance doesn't take a flag that arrived later, or move baseline_from" {
+  with_server(() => {
+    (cron, root) = (new_scheduler(), logged_in("root"))
+    runs = report_june(cron, root, "backup", [59_000, 60_000, 61_000, 84_000, 85_000])
+    june_7 = report_at(cron, "backup", june(7), 86_000)
+    expect accept_flag(root, runs[3], june_7, "grew").status() == 200
+    late = report_at(cron, "backup", june(6), 300_000)
+    expect late.text_at("status") == "flagged"
+    expect late.json_at("baseline") == baseline(3, 85_000, 1_000)
+
+    again = accept_flag(root, runs[4], june_7, "again")
+    expect again.status() == 200 and again.text_at("reason") == "grew"
+    expect root.get("/flags").json_at("flags") == "[{late.body}]"
+    expect root.get("/job?name=backup").text_at("baseline_from") == june(4)
   })
 }
 
