@@ -2,7 +2,7 @@
 import json { Json }
 import server/http { Request, Response, SignedIn }
 import server/verbs { Verbs }
-import ./history
+import ./settling
 import ./state { database, Reason, Settlement }
 import ./views { PageSize, RunView }
 
@@ -44,7 +44,7 @@ fn clear(
   if not body.bytes.is_empty() { _ = fields.read() }
   database.write(request, caller, (state, tx) => {
     settlement = Settlement.by_caller(edit tx, :cleared)
-    run = history.settle(edit state, id, settlement)
+    run = settling.clear_or_confirm(edit state, id, settlement)
     if run.settlement == settlement { tx.log_after_commit("flag {id} cleared by {tx.user_id}") }
     http.json_of(200, RunView.of(id, run))
   })
@@ -55,7 +55,7 @@ data Incident is Json { reason: Reason }
 fn confirm(caller: SignedIn<Text>, request: Request, id: Str, incident: Incident) -> Response {
   database.write(request, caller, (state, tx) => {
     settlement = Settlement.by_caller(edit tx, :confirmed(incident.reason))
-    run = history.settle(edit state, id, settlement)
+    run = settling.clear_or_confirm(edit state, id, settlement)
     if run.settlement == settlement { tx.log_after_commit("flag {id} confirmed by {tx.user_id}") }
     http.json_of(200, RunView.of(id, run))
   })
@@ -68,7 +68,7 @@ data LastingChange is Json { reason: Reason, through: Text }
 fn accept(caller: SignedIn<Text>, request: Request, id: Str, change: LastingChange) -> Response {
   database.write(request, caller, (state, tx) => {
     was_open = state.runs.get(id) is some(run) and run.has_open_flag()
-    accepted = history.accept(edit state, edit tx, id, change.through, change.reason)
+    accepted = settling.accept(edit state, edit tx, id, change.through, change.reason)
     if was_open {
       tx.log_after_commit("flag {id} accepted through {change.through} by {tx.user_id}")
     }

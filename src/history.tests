@@ -1,4 +1,6 @@
 import ./model { Model }
+import ./settling { clear_or_confirm }
+import ./state { Outcome, Settlement }
 
 fn add(edit state: State, job: Str, minute: Int, duration_ms: Millis) -> Run {
   report = Report { job, started_at: Moment.epoch() + minute * 1m, duration_ms }
@@ -77,7 +79,7 @@ test "after a change, the minimum history counts usable runs since then, past th
     _ = add(edit state, "backup", minute, if minute < 3 { 100 } else { 900 })
   }
 
-  _ = settle(edit state, "backup 3", by_ann(:confirmed("why")))
+  _ = clear_or_confirm(edit state, "backup 3", by_ann(:confirmed("why")))
   state.baseline_from.put("backup", Moment.epoch() + 2m)
 
   // Minute 3 is confirmed and minute 4 is open, so only minute 2 counts so far.
@@ -127,7 +129,8 @@ test "the flags agree with a plain model" (steps: List<Step>) {
         id = open[Int(pick) % open.size].id
         status: model.Status = if is_incident { :confirmed } else { :cleared }
         _ = plain.settle(id, status, none, "ann", Moment.epoch())
-        _ = settle(edit state, id, by_ann(if is_incident { :confirmed("why") } else { :cleared }))
+        outcome: Outcome = if is_incident { :confirmed("why") } else { :cleared }
+        _ = clear_or_confirm(edit state, id, by_ann(outcome))
       }
       :configure(job, half_mads, window_size, min_history, tolerance_ms) => {
         threshold = scoring.Mads.units(50 * half_mads)
