@@ -1,85 +1,10 @@
-// Each job's history: which runs make up its baseline, and how a new one is added.
-import ./scoring { Millis, Policy, RunCount, Verdict }
+// Each job's history of runs: finding one that's been reported, and scoring and saving a new one.
+import ./baselines { baseline_runs, is_before_change, window }
+import ./scoring { Policy, Verdict }
 import ./state { JobName, Report, Run, State }
 
 // The settings of a job that reports a run before anyone has configured it.
 pub const default_policy = Policy { threshold: 5, window: 30, min_history: 10 }
-
-// Where the baseline of a job with no accepted change may reach back to.
-const earliest_moment: Moment = Moment.checked_from_micros(-(1 << 59)) else panic("it's in range")
-
-spec fn is_suspect(run: Run) -> Bool {
-  run.verdict is :flagged(_) and run.settlement?.outcome is not some(:cleared | :accepted(_))
-}
-
-spec fn is_before_change(state: State, report: Report) -> Bool {
-  state.baseline_from.row(report.job) is some(from) and report.started_at < from
-}
-
-// The job's latest runs that may be in its baseline, latest start first.
-pub fn baseline_runs(state: State, job: Str, limit: RunCount) -> List<Run> {
-  claim result.size <= limit
-  claim every i in 1..result.size {
-    result[i].report.started_at < result[i - 1].report.started_at
-  }
-
-  claim result.all_distinct(run => run.report.started_at)
-
-  claim every run in result { not is_suspect(run) }
-  claim every run in result { run.report.job == job }
-  claim every run in result { not is_before_change(state, run.report) }
-  claim every run in result {
-    any id: Text { state.runs.row(id) == some(run) }
-  }
-
-  // A run is only left out if it's suspect or from before an accepted change, or the list is full
-  // of runs that started no earlier.
-  claim every id: Text {
-    if state.runs.row(id) is some(run) and run.report.job == job and not result.has(run) {
-      is_suspect(run)
-        or is_before_change(state, run.report)
-        or (result.size == limit
-          and result[result.size - 1].report.started_at >= run.report.started_at)
-    }
-  }
-
-  runs = trusted_runs(state, job, state.baseline_from.get(job) else earliest_moment, limit)
-
-  // The store's claims don't say that a walk by an index gives each row only once.
-  for i in 1..runs.size {
-    if runs[i].report.started_at >= runs[i - 1].report.started_at {
-      panic("a job has one run for each start time, and it's in the index once")
-    }
-  }
-
-  runs
-}
-
-// This walk has a function of its own because the prover can't follow it inside baseline_runs.
-fn trusted_runs(state: State, job: Str, from: Moment, limit: RunCount) -> List<Run> {
-  claim result.size <= limit
-  claim every run in result {
-    any id: Text { state.runs.row(id) == some(run) }
-  }
-
-  claim every run in result { run.report.job == job }
-  claim every run in result { not is_suspect(run) }
-  claim every run in result { from <= run.report.started_at }
-  claim every id: Text {
-    if state.runs.row(id) is some(run) and run.report.job == job and not result.has(run) {
-      is_suspect(run)
-        or run.report.started_at < from
-        or (result.size == limit
-          and result[result.size - 1].report.started_at >= run.report.started_at)
-    }
-  }
-
-  state.runs.all_by(it => it.trusted).under(job).from((job, from)).reversed().limit(limit).values()
-}
-
-pub fn window(state: State, job: Str, policy: Policy) -> List<Millis> {
-  baseline_runs(state, job, policy.window).map(run => run.report.duration_ms)
-}
 
 pub fn run_count(state: State, job: Str) -> Size {
   // The store counts up to 2^50.

@@ -1,4 +1,6 @@
+// Records runs in a bare State, and checks their verdicts and their jobs' baselines.
 import ./model { Model }
+import ./scoring { Millis }
 import ./settling { clear_or_confirm }
 import ./state { Outcome, Settlement }
 

@@ -4,6 +4,7 @@ import error
 import json { Json }
 import server/http { Request, Response, SignedIn }
 import server/verbs { Verbs }
+import ./baselines
 import ./history
 import ./scoring { Baseline, Millis, Policy, RunCount, Threshold }
 import ./state { database, JobName, State }
@@ -33,7 +34,7 @@ fn JobView.of(state: State, name: Str, policy: Policy) -> JobView {
     name,
     settings: policy,
     runs: history.run_count(state, name),
-    baseline: Baseline.of(history.window(state, name, policy)),
+    baseline: Baseline.of(baselines.window(state, name, policy)),
     baseline_from: state.baseline_from.get(name),
   }
 }

@@ -56,7 +56,8 @@ pub fn Run.was_flagged(self) -> Bool { @verdict is :flagged(_) }
 
 pub fn Run.has_open_flag(self) -> Bool { @was_flagged() and @settlement is none }
 
-// Whether the run may be in a baseline.
+// Whether the run was never flagged, or has been cleared or accepted. That isn't enough to be in a
+// baseline, which also leaves out runs from before `baseline_from`. See baselines.stet.
 fn Run.is_trusted(self) -> Bool {
   settlement = @settlement else return not @was_flagged()
   match settlement.outcome {
@@ -71,8 +72,8 @@ pub data RunIndexes {
   // For counting a job's runs. A proof knows how many rows have one key, but not a range of keys.
   job: store.Index<Text>,
 
-  // The runs that may be in a baseline. With an index of its own, finding a window doesn't slow
-  // down during a long burst of flagged runs.
+  // The trusted runs, including those from before `baseline_from`. With an index of its own,
+  // finding a window doesn't slow down during a long burst of flagged runs.
   trusted: store.Index<(Text, Moment)>,
 
   // These two are by start time, across all jobs. The id lets a sheet go on from within a tie.
