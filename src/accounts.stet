@@ -53,6 +53,7 @@ fn log_in(_: Anyone<NoLimit>, request: Request) -> Response {
   members.log_in_by_name(request, database)
 }
 
+// README.md's steps for a restore look for the library's line "POST /logout caller ID" in the log.
 fn log_out(caller: SignedIn<Text>, request: Request) -> Response {
   members.log_out(request, caller, database)
 }
@@ -60,6 +61,7 @@ fn log_out(caller: SignedIn<Text>, request: Request) -> Response {
 data PasswordChange is Json { password: account.Password, new_password: account.Password }
 
 // This ends all of the caller's sessions, and the response has the token of a new one.
+// README.md's steps for a restore look for the library's line "ID has a new password" in the log.
 fn change_password(caller: SignedIn<Text>, request: Request, change: PasswordChange) -> Response {
   members.new_password(
     request,
@@ -96,6 +98,8 @@ fn add(admin: Staff<Text>, request: Request, new: NewEngineer) -> Response {
 fn remove(admin: Staff<Text>, request: Request, id: Str) -> Response {
   database.write(request, admin, (_, tx) => {
     members.remove_account(edit tx, id, members.as_staff(admin), database)
+
+    // Don't reword this. README.md's steps for a restore look for it, in older logs too.
     tx.log_after_commit("engineer {id} removed by {tx.user_id}")
     http.empty(204)
   })

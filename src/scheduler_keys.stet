@@ -47,6 +47,8 @@ fn list(_: Staff<Text>) -> KeyList {
 fn revoke(admin: Staff<Text>, request: Request, id: Str) -> Response {
   database.write(request, admin, (_, tx) => {
     api_keys.revoke(edit tx, :team(team), id)
+
+    // Don't reword this. README.md's steps for a restore look for it, in older logs too.
     tx.log_after_commit("key {id} revoked by {tx.user_id}")
     http.empty(204)
   })
