@@ -124,86 +124,130 @@ pub State is saved_state.Stored {
   // This runs after every change, whichever route made it. If a rule is broken, nothing is saved.
   fn rules(before: State, after: State, edit tx: Tx) {
     // A new table won't compile until it's listed here.
-    State { jobs, runs, baseline_from } = after
-
-    history_is_fixed = runs.all_changes(before.runs, (_, old_run, new_run) => {
-      was = old_run else return true
-      new_run is some(run) and run.report == was.report and run.verdict == was.verdict
-    })
-
-    kept_history = tx.keeps_rule("a run is never rewritten or removed", history_is_fixed)
-    proved require kept_history
-
-    // This is only proved, since testing it would score each run a second time.
-    if not tx.skips_proof {
-      proved require every id: Text {
-        if before.runs.row(id) is none and runs.row(id) is some(run) {
-          run.verdict == history.verdict_due(before, run.report)
-        }
-      }
-    }
-
-    // This isn't a `where` on Report, since an earlier release could save a run that breaks it.
-    has_dates = runs.all_changes(before.runs, (_, old_run, new_run) => {
-      run = new_run else return true
-      old_run is not none or run.report.has_date()
-    })
-
-    kept_dates = tx.keeps_rule("a new run starts on a day that can be exported", has_dates)
-    proved require kept_dates
-
-    settled_by_caller = runs.all_changes(before.runs, (_, old_run, new_run) => {
-      if new_run?.settlement == old_run?.settlement { return true }
-      old_run is some(was)
-        and was.has_open_flag()
-        and new_run?.settlement?.engineer_id == tx.user_id
-    })
-
-    kept_settlements =
-      tx.keeps_rule("a flag is settled once, in the caller's name", settled_by_caller)
-    proved require kept_settlements
-
-    // A dashboard only asks for the events after its last one, so it would never see any other.
-    events_in_order = runs.all_changes(before.runs, (id, old_run, new_run) => {
-      run = new_run else return true
-      was = old_run else return not run.was_flagged() or is_next_event(before, after, id)
-      settlement = run.settlement else return true
-      was.settlement is not none or is_next_event(before, after, settlement.id)
-    })
-
-    tx.guard_rule("a new event sorts after all the earlier ones", events_in_order)
+    State { jobs: _, runs: _, baseline_from: _ } = after
 
     // A scheduler's key has no account.
     is_engineer = tx.members.get(tx.user_id) is not none
-    only_engineers =
-      is_engineer or runs.all_changes(before.runs, (_, _, new_run) => new_run?.settlement is none)
-    kept_only_engineers = tx.keeps_rule("only an engineer settles a flag", only_engineers)
-    proved require kept_only_engineers
 
-    only_moves_on = baseline_from.all_changes(before.baseline_from, (_, old_from, new_from) => {
-      was = old_from else return true
-      new_from is some(from) and was <= from
-    })
+    // Runs.
+    kept_no_rewrite =
+      tx.keeps_rule("a run is never rewritten or removed", no_run_is_rewritten(before, after))
+    proved require kept_no_rewrite
 
-    kept_changes = tx.keeps_rule("a job's baseline_from never goes back", only_moves_on)
-    proved require kept_changes
+    kept_exportable_starts = tx.keeps_rule(
+      "a new run starts on a day that can be exported",
+      new_runs_have_dates(before, after),
+    )
+    proved require kept_exportable_starts
 
-    only_engineers_accept =
-      is_engineer or baseline_from.all_changes(before.baseline_from, (_, _, _) => false)
-    kept_acceptances =
-      tx.keeps_rule("only an engineer moves a baseline_from", only_engineers_accept)
-    proved require kept_acceptances
+    // This is only proved, since testing it would score each run a second time.
+    if not tx.skips_proof {
+      proved require new_runs_have_due_verdicts(before, after)
+    }
 
-    // A job's first report saves the default settings.
-    only_adds_defaults = jobs.all_changes(before.jobs, (_, old_policy, new_policy) => {
-      old_policy is none and new_policy == history.default_policy
-    })
+    // The feed.
+    tx.guard_rule(
+      "a new event sorts after all the earlier ones",
+      new_events_sort_last(before, after),
+    )
 
-    tx.guard_rule("only an engineer chooses a job's settings", is_engineer or only_adds_defaults)
+    // Settlements.
+    kept_settled_once = tx.keeps_rule(
+      "a flag is settled once, in the caller's name",
+      only_settles_open_flags_as(tx.user_id, before, after),
+    )
+    proved require kept_settled_once
+
+    kept_only_engineers_settle = tx.keeps_rule(
+      "only an engineer settles a flag",
+      is_engineer or saves_no_settlement(before, after),
+    )
+    proved require kept_only_engineers_settle
+
+    // Each job's baseline_from.
+    kept_baseline_from_never_goes_back = tx.keeps_rule(
+      "a job's baseline_from never goes back",
+      no_baseline_from_goes_back(before, after),
+    )
+    proved require kept_baseline_from_never_goes_back
+
+    kept_only_engineers_move_baseline_from = tx.keeps_rule(
+      "only an engineer moves a baseline_from",
+      is_engineer or no_baseline_from_moves(before, after),
+    )
+    proved require kept_only_engineers_move_baseline_from
+
+    // Settings.
+    tx.guard_rule(
+      "only an engineer chooses a job's settings",
+      is_engineer or only_adds_default_settings(before, after),
+    )
   }
+}
+
+fn no_run_is_rewritten(before: State, after: State) -> Bool {
+  after.runs.all_changes(before.runs, (_, old_run, new_run) => {
+    was = old_run else return true
+    new_run is some(run) and run.report == was.report and run.verdict == was.verdict
+  })
+}
+
+// This isn't a `where` on Report, since an earlier release could save a run that breaks it.
+fn new_runs_have_dates(before: State, after: State) -> Bool {
+  after.runs.all_changes(before.runs, (_, old_run, new_run) => {
+    run = new_run else return true
+    old_run is not none or run.report.has_date()
+  })
+}
+
+spec fn new_runs_have_due_verdicts(before: State, after: State) -> Bool {
+  every id: Text {
+    if before.runs.row(id) is none and after.runs.row(id) is some(run) {
+      run.verdict == history.verdict_due(before, run.report)
+    }
+  }
+}
+
+// A dashboard only asks for the events after its last one, so it would never see any other.
+fn new_events_sort_last(before: State, after: State) -> Bool {
+  after.runs.all_changes(before.runs, (id, old_run, new_run) => {
+    run = new_run else return true
+    was = old_run else return not run.was_flagged() or is_next_event(before, after, id)
+    settlement = run.settlement else return true
+    was.settlement is not none or is_next_event(before, after, settlement.id)
+  })
 }
 
 fn is_next_event(before: State, after: State, id: Str) -> Bool {
   before.runs.all_by(it => it.events).from(id).limit(1).keys().is_empty()
     and after.runs.count_by(it => it.events, id) == 1
+}
+
+fn only_settles_open_flags_as(caller_id: Str, before: State, after: State) -> Bool {
+  after.runs.all_changes(before.runs, (_, old_run, new_run) => {
+    if new_run?.settlement == old_run?.settlement { return true }
+    old_run is some(was) and was.has_open_flag() and new_run?.settlement?.engineer_id == caller_id
+  })
+}
+
+fn saves_no_settlement(before: State, after: State) -> Bool {
+  after.runs.all_changes(before.runs, (_, _, new_run) => new_run?.settlement is none)
+}
+
+fn no_baseline_from_goes_back(before: State, after: State) -> Bool {
+  after.baseline_from.all_changes(before.baseline_from, (_, old_from, new_from) => {
+    was = old_from else return true
+    new_from is some(from) and was <= from
+  })
+}
+
+fn no_baseline_from_moves(before: State, after: State) -> Bool {
+  after.baseline_from.all_changes(before.baseline_from, (_, _, _) => false)
+}
+
+// A job's first report saves the default settings.
+fn only_adds_default_settings(before: State, after: State) -> Bool {
+  after.jobs.all_changes(before.jobs, (_, old_policy, new_policy) => {
+    old_policy is none and new_policy == history.default_policy
+  })
 }

@@ -72,8 +72,9 @@ test "a flag is settled once, in the caller's name" {
   confirmed = Settlement { ..settlement_by("bo", id: "earlier"), outcome: :confirmed("why") }
   expect broken_by(state => set_settlement(edit state, "cleared", confirmed)) == rule
 
+  // Its id comes after "slow", so that it keeps the feed's rule.
   born_cleared = Run { ..new_run("etl", :flagged(used)), settlement: settlement_by("ann") }
-  expect broken_by(state => state.runs.insert("new", born_cleared)) == rule
+  expect broken_by(state => state.runs.insert("unseen", born_cleared)) == rule
 }
 
 test "a new event sorts after all the earlier ones" {
